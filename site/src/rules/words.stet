@@ -1,0 +1,36 @@
+// The built-in list of words, which are the only soap there is.
+
+pub type Letter = u8 where 'a' <= it <= 'z'
+
+const source: [u8] = embed "words.txt"
+
+// Every word, in lower case and in alphabetical order.
+pub const all: List<Text> = source.words().list().map(word => word.utf8_lossy())
+
+// A word that can be dropped.
+pub type Word { pub readonly text: Text }
+  claim all.has(@text)
+
+// Returns none unless the text is spelled exactly as it is in the list.
+pub fn find(text: Str) -> Word? {
+  claim (result is not none) == all.has(text)
+  claim if result is some(word) { word.text == text }
+
+  if all.has(text) { Word { text } } else { none }
+}
+
+pub fn appearances(text: Str, letter: u8) -> Int { text.bytes.count(other => other == letter) }
+
+// Whether dropping the word would leave every letter of the target where it is.
+pub fn spares(word: Str, target: Str) -> Bool {
+  claim result == every letter in target.bytes { appearances(word, letter) == 0 }
+
+  target.bytes.all(letter => appearances(word, letter) == 0)
+}
+
+// Whether some word pushes this letter and spares the target.
+pub fn can_be_cleared(letter: Letter, target: Str) -> Bool {
+  claim result == any word in all { appearances(word, letter) > 0 and spares(word, target) }
+
+  all.any(word => appearances(word, letter) > 0 and spares(word, target))
+}

@@ -1,0 +1,160 @@
+// A dish of floating letters, what a drop does to it, and when it's solved.
+import ./geometry { Point, Ring, are_apart, is_open_milk, squared_distance }
+import ./push
+import ./words { Letter, Word, appearances }
+
+pub data Floater { letter: Letter, at: Point }
+
+// Where a letter was after each of its pushes. It's empty for a letter that wasn't pushed.
+pub data Trail { stops: List<Point> }
+
+pub type Dish {
+  pub readonly target: Text,
+  pub readonly ring: Ring,
+  pub readonly floaters: List<Floater>,
+}
+  // Every stray can be pushed by a word that spares the target.
+  claim every floater in @floaters { is_fair(floater.letter, @target) }
+  // The target's letters are all afloat, with none to spare.
+  claim every letter in @target.bytes { afloat(@floaters, letter) == appearances(@target, letter) }
+  // No letter leaves the dish, lies across the ring's line or hides another.
+  claim every floater in @floaters { is_open_milk(floater.at, @ring) }
+  claim every i, a in @floaters {
+    every j, b in @floaters { i == j or are_apart(a.at, b.at) }
+  }
+
+fn is_fair(letter: Letter, target: Str) -> Bool {
+  appearances(target, letter) > 0 or words.can_be_cleared(letter, target)
+}
+
+fn afloat(floaters: [Floater], letter: u8) -> Int {
+  floaters.count(floater => floater.letter == letter)
+}
+
+// This is the only way to make a dish. It returns none for one that would break a claim above.
+pub fn Dish.checked(target: Str, ring: Ring, floaters: [Floater]) -> Dish? {
+  claim if result is some(dish) {
+    dish.target == target and dish.ring == ring and dish.floaters == floaters
+  }
+
+  if not floaters.all(floater => is_fair(floater.letter, target)) { return none }
+  if target.bytes.any(letter => afloat(floaters, letter) != appearances(target, letter)) {
+    return none
+  }
+
+  if not floaters.all(floater => is_open_milk(floater.at, ring)) { return none }
+  if not are_all_apart(floaters) { return none }
+  Dish { target, ring, floaters }
+}
+
+fn are_all_apart(floaters: [Floater]) -> Bool {
+  claim result == every i, a in floaters {
+    every j, b in floaters { i == j or are_apart(a.at, b.at) }
+  }
+
+  for i, a in floaters {
+    invariant every k in 0..i {
+      every j, b in floaters { k == j or are_apart(floaters[k].at, b.at) }
+    }
+
+    for j, b in floaters {
+      invariant every k in 0..j { i == k or are_apart(a.at, floaters[k].at) }
+
+      if i != j and not are_apart(a.at, b.at) { return false }
+    }
+  }
+
+  true
+}
+
+pub fn Dish.is_stray(self, letter: u8) -> Bool { appearances(@target, letter) == 0 }
+
+// How many of this letter are in the ring.
+pub fn Dish.held(self, letter: u8) -> Int {
+  @floaters.count(floater => floater.letter == letter and @ring.holds(floater.at))
+}
+
+pub fn Dish.is_solved(self) -> Bool {
+  // The ring holds exactly the target's letters, counting repeats.
+  claim result == every letter: u8 { @held(letter) == appearances(@target, letter) }
+
+  // So nobody wins with a stray in the ring or a letter of the target outside it, and nobody who
+  // has seen to both is refused.
+  claim result
+    == every floater in @floaters { @ring.holds(floater.at) != @is_stray(floater.letter) }
+
+  @floaters.all(floater => @ring.holds(floater.at) != @is_stray(floater.letter))
+}
+
+// Drops a word on the milk, and returns a trail for each floater.
+pub fn Dish.drop(edit self, word: Word, soap: Point) -> List<Trail> {
+  claim @target == old @target and @ring == old @ring
+  claim @floaters.size == old @floaters.size and result.size == @floaters.size
+
+  // Each letter gets one push for each time that it appears in the word.
+  claim every i, before in old @floaters {
+    was_pushed(before, @floaters[i], result[i], appearances(word.text, before.letter), soap)
+  }
+
+  // A letter that isn't in the word doesn't move at all.
+  claim every i, before in old @floaters {
+    word.text.bytes.has(before.letter) or @floaters[i] == before
+  }
+
+  spec start = @floaters
+  var trails = List<Trail>()
+  for i in 0..@floaters.size {
+    invariant @target == old @target and @ring == old @ring
+    invariant @floaters.size == start.size and trails.size == i
+    invariant every k in i..start.size { @floaters[k] == start[k] }
+    invariant every k in 0..i {
+      was_pushed(start[k], @floaters[k], trails[k], appearances(word.text, start[k].letter), soap)
+    }
+
+    trails.push(@drive(i, appearances(word.text, @floaters[i].letter), soap))
+  }
+
+  trails
+}
+
+// The trail has a stop for each push and ends where the letter is now, and no push has brought the
+// letter nearer to the soap.
+spec fn was_pushed(
+  before: Floater,
+  after: Floater,
+  trail: Trail,
+  pushes: Int,
+  soap: Point,
+) -> Bool {
+  trail.stops.size == pushes
+    and after == Floater { ..before, at: trail.stops.last() else before.at }
+    and flees(before.at, trail.stops, soap)
+}
+
+spec fn flees(start: Point, stops: [Point], soap: Point) -> Bool {
+  every k, stop in stops {
+    previous = if k == 0 { start } else { stops[k - 1] }
+    squared_distance(stop, soap) >= squared_distance(previous, soap)
+  }
+}
+
+fn Dish.drive(edit self, index: Int, pushes: Int, soap: Point) -> Trail {
+  require 0 <= index < @floaters.size, pushes >= 0
+  claim @target == old @target and @ring == old @ring and @floaters.size == old @floaters.size
+  claim every i, before in old @floaters { i == index or @floaters[i] == before }
+  claim was_pushed(old @floaters[index], @floaters[index], result, pushes, soap)
+
+  var others = @floaters.map(floater => floater.at)
+  start = others.remove(index)
+  var at = start, stops = List<Point>()
+  for done in 0..pushes {
+    invariant stops.size == done and at == (stops.last() else start) and flees(start, stops, soap)
+    invariant push.is_free(at, @ring, others)
+
+    at = push.landing(at, soap, @ring, others)
+    stops.push(at)
+  }
+
+  @floaters[index].at = at
+  Trail { stops }
+}

@@ -1,0 +1,105 @@
+// Pours the dishes. A dish's number is its seed, so it's the same for everyone.
+import math { tau }
+import random { Rng }
+import ./dish { Dish, Floater }
+import ./geometry { Point, Ring, RingRadius }
+import ./push
+import ./words { Letter }
+
+pub type DishNumber = Int where it >= 1
+
+// The targets of the first dishes, which read as a sentence. Later ones come from the word list.
+pub const message: List<Text> = [
+  "one", "drop", "will", "send", "every", "little",
+  "color", "swirling", "across", "this", "sleeping", "moon",
+]
+
+const most_strays = 8
+
+pub fn pour(number: DishNumber) -> Dish {
+  claim not result.is_solved()
+
+  var rng = random.new(number)
+  loop {
+    target = message.get(number - 1) else any_target(edit rng)
+    stray_count = min(2 + number / 2, most_strays)
+    dish = scatter(target, stray_count, is_centered: number <= 2, edit rng) else continue
+    if not dish.is_solved() { return dish }
+  }
+}
+
+fn any_target(edit rng: Rng) -> Text {
+  rng.choice(words.all.filter(word => 5 <= word.size <= 7)) else panic("the list has such words")
+}
+
+// Returns none if there are too few fair strays, or if the letters didn't find room.
+fn scatter(target: Str, stray_count: Int, is_centered: Bool, edit rng: Rng) -> Dish? {
+  strays = try choose_strays(target, stray_count, edit rng)
+  ring = choose_ring(target, is_centered, edit rng)
+  var floaters = List<Floater>()
+
+  // Most strays start in the ring. The rest lie in wait outside, for a careless word to push in.
+  for i, letter in strays {
+    floaters.push(try float(letter, ring, is_inside: i % 3 != 2, floaters, edit rng))
+  }
+
+  for byte in target.bytes {
+    floaters.push(try float(try Letter.of(byte), ring, is_inside: false, floaters, edit rng))
+  }
+
+  Dish.checked(target, ring, floaters)
+}
+
+fn choose_strays(target: Str, count: Int, edit rng: Rng) -> List<Letter>? {
+  var alphabet = "abcdefghijklmnopqrstuvwxyz".bytes.filter_map(byte => Letter.of(byte))
+  rng.shuffle(edit alphabet)
+
+  var strays = List<Letter>()
+  for letter in alphabet {
+    if not target.bytes.has(letter) and words.can_be_cleared(letter, target) { strays.push(letter) }
+    if strays.size == count { return strays }
+  }
+
+  none
+}
+
+fn choose_ring(target: Str, is_centered: Bool, edit rng: Rng) -> Ring {
+  radius = RingRadius(min(270 + 14 * target.size, 400))
+  Ring {
+    center: if is_centered { geometry.middle } else { near(geometry.middle, 280, edit rng) },
+    radius,
+  }
+}
+
+fn float(
+  letter: Letter,
+  ring: Ring,
+  is_inside: Bool,
+  placed: [Floater],
+  edit rng: Rng,
+) -> Floater? {
+  others = placed.map(floater => floater.at)
+
+  // Outside the ring there's room to spread out, which makes for a better picture.
+  elbow_room = if is_inside { 150.0 } else { 270.0 }
+  for _ in 0..200 {
+    at = if is_inside {
+      near(ring.center, ring.radius, edit rng)
+    } else {
+      near(geometry.middle, 780, edit rng)
+    }
+
+    if ring.holds(at) != is_inside or not push.is_free(at, ring, others) { continue }
+    if others.all(other => geometry.distance(at, other) >= elbow_room) {
+      return Floater { letter, at }
+    }
+  }
+
+  none
+}
+
+// Any point within `reach` of the center, each as likely as the others.
+fn near(center: Point, reach: Int, edit rng: Rng) -> Point {
+  (gap, angle) = (F64(reach) * rng.float().sqrt(), tau * rng.float())
+  Point.nearest_to(F64(center.x) + gap * angle.cos(), F64(center.y) + gap * angle.sin())
+}

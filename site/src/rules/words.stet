@@ -7,6 +7,8 @@ const source: [u8] = embed "words.txt"
 // Every word, in lower case and in alphabetical order.
 pub const all: List<Text> = source.words().list().map(word => word.utf8_lossy())
 
+pub const shortest_first: List<Text> = all.sorted_by(word => word.size)
+
 // A word that can be dropped.
 pub type Word { pub readonly text: Text }
   claim all.has(@text)

@@ -2,6 +2,7 @@
 import ../rules/dish { Dish }
 
 pub const milk: Literal = "#fcf8ee"
+pub const suds: Literal = "#dfe3f5"
 
 const warm: List<Literal> = [
   "#e0313f", "#ef9400", "#cf2a8c", "#f2641a", "#8f35ad", "#ee5d87", "#a82240", "#d9a400",

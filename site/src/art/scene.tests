@@ -1,0 +1,41 @@
+import ../rules/game { Drop }
+import ../rules/samples { at, moo, word }
+import ./dyes
+import ./vector { Vector }
+
+fn kick() -> Drop { Drop { word: word("kick"), at: at(0, -300) } }
+fn hum() -> Drop { Drop { word: word("hum"), at: at(500, 0) } }
+
+fn play_out(edit scene: Scene, played: Game) {
+  while not scene.is_still(played) { scene.step(played) }
+}
+
+test "a letter goes through each of its stops in turn" {
+  stops = [at(100, 0), at(100, 50)]
+  expect timeline.position(at(0, 0), stops, 0.0) == Vector {}
+  expect timeline.position(at(0, 0), stops, 18.0) == Vector { x: 75.0 }
+  expect timeline.position(at(0, 0), stops, 36.0) == Vector { x: 100.0 }
+  expect timeline.position(at(0, 0), stops, 500.0) == Vector { x: 100.0, y: 50.0 }
+}
+
+test "only a letter that moves sheds dye" {
+  before = picture(Game(moo()), 30.0)
+  after = picture(game.replay(moo(), [kick()]), 30.0)
+  for letter in "mok".bytes {
+    color = dyes.color_of(letter, moo())
+    shed = after.blots.count(it => it.color == color) - before.blots.count(it => it.color == color)
+    expect (shed > 0) == (letter == 'k')
+  }
+}
+
+test "the scene ends as the game's picture, whatever was undone on the way" {
+  // The first move ends at tick 116, and the second at 232.
+  ticks = each(0, 50, 116, 117, 232)
+  var played = game.replay(moo(), [kick(), kick()]), scene = Scene(moo())
+  for _ in 0..ticks { scene.step(played) }
+  _ = played.undo()
+  scene.rewind(1)
+  expect played.play(hum())
+  play_out(edit scene, played)
+  expect scene.marbling == picture(played, fine_spacing)
+}

@@ -17,7 +17,7 @@ const drip_gap = 42.0
 // The dye that has seeped from the letters before anything is dropped.
 pub fn first_dye(dish: Dish, spacing: F64) -> Marbling {
   var marbling = Marbling(spacing)
-  for (radius, opacity) in [(105.0, 0.16), (80.0, 0.0), (72.0, 0.4), (56.0, 0.0), (70.0, 0.75)] {
+  for (radius, opacity) in [(135.0, 0.14), (85.0, 0.0), (95.0, 0.36), (60.0, 0.0), (80.0, 0.7)] {
     for floater in dish.floaters {
       drip(
         edit marbling,
@@ -31,8 +31,8 @@ pub fn first_dye(dish: Dish, spacing: F64) -> Marbling {
 
   for _ in 0..12 {
     for i, floater in dish.floaters {
-      beside = Vector.of(floater.at) + Vector.at_angle(2.4 * F64(i), 150.0)
-      marbling.twirl(beside, 300.0, 0.13 * either_way(i))
+      beside = Vector.of(floater.at) + Vector.at_angle(2.4 * F64(i), 70.0)
+      marbling.twirl(beside, 330.0, 0.26 * either_way(i))
     }
 
     marbling.smooth()
@@ -95,7 +95,7 @@ fn tow(edit marbling: Marbling, start: Point, trail: Trail, color: Literal, tick
   origin = timeline.position(start, trail.stops, F64(beat * push_ticks))
   count = drips_between(origin, to)
   if count > drips_between(origin, from) {
-    (radius, opacity) = [(30.0, 0.0), (46.0, 0.9), (26.0, 0.0), (44.0, 0.5)][count % 4]
+    (radius, opacity) = [(32.0, 0.0), (62.0, 0.92), (30.0, 0.0), (58.0, 0.55)][count % 4]
     drip(edit marbling, to, radius, color, opacity)
   }
 }

@@ -71,6 +71,7 @@ fn choose_ring(target: Str, is_centered: Bool, edit rng: Rng) -> Ring {
   }
 }
 
+// Of a few free places this takes the loneliest, so that the letters spread over the whole dish.
 fn float(
   letter: Letter,
   ring: Ring,
@@ -79,23 +80,18 @@ fn float(
   edit rng: Rng,
 ) -> Floater? {
   others = placed.map(floater => floater.at)
-
-  // Outside the ring there's room to spread out, which makes for a better picture.
-  elbow_room = if is_inside { 150.0 } else { 270.0 }
-  for _ in 0..200 {
-    at = if is_inside {
-      near(ring.center, ring.radius, edit rng)
-    } else {
-      near(geometry.middle, 780, edit rng)
-    }
-
-    if ring.holds(at) != is_inside or not push.is_free(at, ring, others) { continue }
-    if others.all(other => geometry.distance(at, other) >= elbow_room) {
-      return Floater { letter, at }
-    }
+  (center, reach) = if is_inside { (ring.center, Int(ring.radius)) } else { (geometry.middle, 740) }
+  var places = List<Point>()
+  for _ in 0..24 {
+    at = near(center, reach, edit rng)
+    if ring.holds(at) == is_inside and push.is_free(at, ring, others) { places.push(at) }
   }
 
-  none
+  Floater { letter, at: try places.max_by(at => elbow_room(at, others)) }
+}
+
+fn elbow_room(at: Point, others: [Point]) -> Int {
+  others.map(other => geometry.squared_distance(at, other)).min() else 0
 }
 
 // Any point within `reach` of the center, each as likely as the others.

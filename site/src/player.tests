@@ -1,0 +1,52 @@
+// What a player does, for the page tests. Places are in the dish's own units.
+import test_tabs { BrowserTab, TestColor, css, open_blank_tab, wait }
+
+// A small window with few frames keeps the tests quick.
+pub fn open_game() -> BrowserTab {
+  tab = open_blank_tab()
+  tab.resize(1000, 640)
+  tab.set_frame_rate(10)
+  tab.visit("/")
+  wait(300ms)
+  tab
+}
+
+pub fn pixels(tab: BrowserTab, units: Int) -> F64 {
+  F64(units + 1000) * tab.bounding_box(css("#dish")).width / 2000.0
+}
+
+pub fn aim(tab: BrowserTab, x: Int, y: Int) {
+  tab.point_at(css("#dish"), pixels(tab, x), pixels(tab, y))
+}
+
+pub fn click_milk(tab: BrowserTab, x: Int, y: Int) {
+  aim(tab, x, y)
+  tab.pointer_down()
+  tab.pointer_up()
+}
+
+// Drops a word, and waits until the milk is still.
+pub fn drop(tab: BrowserTab, word: Str, x: Int, y: Int) {
+  tab.type("Soap word", word)
+  click_milk(tab, x, y)
+  wait(3500ms)
+}
+
+pub fn surface_color(tab: BrowserTab, x: Int, y: Int) -> TestColor {
+  tab.color_at(css("#dish"), pixels(tab, x), pixels(tab, y))
+}
+
+// This looks just below the letter's ink, where a bead has its dye's color and a tile is white.
+pub fn floats_at(tab: BrowserTab, x: Int, y: Int) -> Str {
+  color = surface_color(tab, x, y + 38)
+  if color.a < 255 { return "nothing" }
+  if min(color.r, min(color.g, color.b)) > 235 { "a stray" } else { "a target letter" }
+}
+
+// The dye at each point of a coarse grid.
+pub fn dye_samples(tab: BrowserTab) -> List<TestColor> {
+  width = tab.bounding_box(css("#milk")).width
+  List.filled_by(36, i => {
+    tab.color_at(css("#milk"), width * F64(i % 6 + 2) / 9.0, width * F64(i / 6 + 2) / 9.0)
+  })
+}

@@ -1,0 +1,39 @@
+// The state of the game that's being played, and everything that a player can do to it.
+import ./art/scene { Scene }
+import ./art/timeline
+import ./rules/game { Drop, Game }
+import ./rules/geometry { Point }
+import ./rules/recipes { DishNumber }
+import ./rules/words
+
+pub var number: DishNumber = 1
+pub var game = Game(recipes.pour(@number))
+pub var scene = Scene(@game.start)
+
+// How far the clock has got toward the scene's next tick, from 0 to 1.
+pub var between_ticks = 0.0
+
+// This goes up whenever the dye changes, which is how its canvas knows to paint it again.
+pub var dye_version = 0
+
+pub var typed = ""
+pub live word = words.find(@typed.trim().lower_ascii())
+
+pub fn set_typed(text: Str) { @typed = text }
+
+pub fn drop_at(at: Point) {
+  chosen = @word else return
+  if @game.play(Drop { word: chosen, at }) { @typed = "" }
+}
+
+pub fn let_time_pass(seconds: F64) {
+  if @scene.is_still(@game) { return }
+
+  @between_ticks += seconds * timeline.ticks_a_second
+  while @between_ticks >= 1.0 {
+    @scene.step(@game)
+    @between_ticks -= 1.0
+  }
+
+  @dye_version += 1
+}

@@ -1,0 +1,25 @@
+/* The border is the dish's china rim. */
+.board {
+  position: relative;
+  aspect-ratio: 1;
+  border-radius: 50%;
+  background: linear-gradient(150deg, #ffffff, #dfe6ea 55%, #aebcc6);
+  box-shadow:
+    inset 0 0 0 3px #f7fafc,
+    inset 0 0 0 5px #2b559a,
+    inset 0 0 0 7px #f1f5f8,
+    0 24px 50px -10px rgb(0 0 0 / 0.65);
+}
+
+canvas {
+  position: absolute;
+  inset: 3%;
+  width: 94%;
+  height: 94%;
+  border-radius: 50%;
+}
+
+#milk {
+  background: #fcf8ee;
+  box-shadow: 0 0 0 1px rgb(70 80 100 / 0.3);
+}

@@ -5,20 +5,50 @@
 :root {
   color-scheme: dark;
   --font-heading: Georgia, "Iowan Old Style", "Liberation Serif", serif;
+  --font-size: 15px;
   --radius: 10px;
+  --gold: #f0c75e;
+  --milk: #fcf8ee;
   --background: #101c2b;
   --muted-foreground: #a5b4c6;
+  --border: #2e435b;
 }
 
 body {
   background: radial-gradient(90rem 55rem at 32% 24rem, #1f3a55, #101c2b 70%) no-repeat #101c2b;
 }
 
-main {
+main { padding: 1.5rem }
+
+h1 { font-size: 2.1rem; line-height: 1.1; color: var(--milk) }
+h1 em { font-weight: normal; color: var(--gold) }
+h2 { font-size: 1.35rem }
+
+h3, .caption {
+  color: var(--muted-foreground);
+  font: 600 0.75rem / 1.3 var(--font-sans);
+  letter-spacing: 0.08em;
+  text-transform: uppercase;
+}
+
+.table {
   display: grid;
-  grid-template-columns: minmax(0, calc(100dvh - 3rem)) 25rem;
+  grid-template:
+    "board header" auto
+    "board panel" 1fr
+    / minmax(0, clamp(24rem, 100dvh - 4.5rem, 60rem)) 25rem;
   justify-content: center;
   align-items: start;
-  gap: 3rem;
-  padding: 1.5rem;
+  gap: 0.8rem clamp(1.5rem, 4vw, 4rem);
+}
+
+.table > header { grid-area: header }
+.table > header p { margin-top: 0.4rem; color: var(--muted-foreground) }
+.table > .board { grid-area: board }
+.table > .panel { grid-area: panel }
+
+@media (max-width: 820px) {
+  main { padding: 0.9rem }
+  h1 { font-size: 1.6rem }
+  .table { grid-template: "header" "board" "panel" / minmax(0, 34rem) }
 }

@@ -1,13 +1,18 @@
 // Soap Words in Milk: drop words into a dish, and herd the letters that flee from them.
-import ./session
 import ./views/board { Board }
+import ./views/panel { Panel }
 
 view Page() {
   <main>
-    <Board/>
-    <section class="panel">
-      <h1>"Soap Words in Milk"</h1>
-      <label>"Soap word" <input value={session.typed} on.input={session.set_typed(value)}/></label>
-    </section>
+    <div class="table">
+      <header>
+        <h1>"Soap Words " <em>"in"</em> " Milk"</h1>
+        <p>
+          "Drop a word in the dish. Only the letters it contains will flee, once for each time they appear."
+        </p>
+      </header>
+      <Board/>
+      <Panel/>
+    </div>
   </main>
 }

@@ -1,7 +1,9 @@
 // The first dish's target is ONE. Its O is at (445, 460), its N at (591, -285) and its E at
 // (-656, 236). The strays are U at (-109, 93) and G at (-74, -235), in a ring of radius 312.
-import test_tabs
-import ./player { drop, dye_samples, floats_at, open_game, surface_color }
+import test_tabs { css, wait }
+import ./player {
+  click_milk, drop, dye_samples, floats_at, open_game, solve_first_dish, surface_color,
+}
 
 with test_tabs
 
@@ -24,4 +26,48 @@ test "a word drives away just its own letters, which trail dye" {
   expect floats_at(tab, -109, 93) == "nothing" and floats_at(tab, -109, 360) == "a stray"
   expect floats_at(tab, -74, -235) == "a stray"
   expect dye_samples(tab) != before
+}
+
+test "letters are ticked off as they get where they belong, until the dish is won" {
+  tab = open_game()
+  expect tab.texts(css(".token")) == ["O", "N", "E", "G", "U"] and tab.count(css(".done")) == 0
+  drop(tab, "gnu", 700, -300)
+  expect tab.texts(css(".done")) == ["N", "G"]
+    and tab.texts(css("#left")) == ["Bring in O and E. Clear out U."]
+  drop(tab, "duo", 500, 500)
+  expect tab.texts(css(".done")) == ["O", "N", "G", "U"] and not tab.is_visible("Gathered")
+  drop(tab, "bee", -900, 300)
+  expect tab.is_visible("Gathered") and tab.texts(css("#recipe li")) == ["gnu", "duo", "bee"]
+
+  // The word is spelled along the rim, and the ring has gone.
+  for (x, y) in [(-134, 860), (0, 870), (134, 860)] {
+    expect floats_at(tab, x, y) == "a target letter"
+  }
+
+  expect surface_color(tab, 312, 0).a == 0
+}
+
+test "Undo puts back the letters, the dye and the word, even in the middle of a move" {
+  tab = open_game()
+  expect tab.is_disabled("Undo") and tab.is_disabled("Start over")
+  drop(tab, "gnu", 700, -300)
+  before = dye_samples(tab)
+  tab.type("Soap word", "bee")
+  click_milk(tab, -900, 300)
+  wait(500ms)
+  expect dye_samples(tab) != before
+  tab.click("Undo")
+  wait(2s)
+  expect dye_samples(tab) == before and floats_at(tab, -656, 236) == "a target letter"
+  expect tab.value("Soap word") == "bee" and tab.has_text(css("#score"), "1 drop")
+}
+
+test "playing again starts from a clean dish" {
+  tab = open_game()
+  clean = dye_samples(tab)
+  solve_first_dish(tab)
+  tab.click("Play again")
+  wait(300ms)
+  expect dye_samples(tab) == clean and floats_at(tab, -109, 93) == "a stray"
+  expect tab.has_text(css("#score"), "0 drops") and tab.count(css(".done")) == 0
 }

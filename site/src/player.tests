@@ -50,3 +50,9 @@ pub fn dye_samples(tab: BrowserTab) -> List<TestColor> {
     tab.color_at(css("#milk"), width * F64(i % 6 + 2) / 9.0, width * F64(i / 6 + 2) / 9.0)
   })
 }
+
+pub fn solve_first_dish(tab: BrowserTab) {
+  drop(tab, "gnu", 700, -300)
+  drop(tab, "duo", 500, 500)
+  drop(tab, "bee", -900, 300)
+}

@@ -16,6 +16,10 @@ pub var between_ticks = 0.0
 // This goes up whenever the dye changes, which is how its canvas knows to paint it again.
 pub var dye_version = 0
 
+// The dish as the player sees it. The panel follows this, so that it never runs ahead of the milk.
+live moves_landed = @scene.moves_landed(@game)
+pub live seen_dish = copy @game.dish_after(@moves_landed)
+
 pub var typed = ""
 pub live word = words.find(@typed.trim().lower_ascii())
 
@@ -24,6 +28,24 @@ pub fn set_typed(text: Str) { @typed = text }
 pub fn drop_at(at: Point) {
   chosen = @word else return
   if @game.play(Drop { word: chosen, at }) { @typed = "" }
+}
+
+// The word goes back in the field, ready to be dropped somewhere better.
+pub fn undo() {
+  undone = @game.undo() else return
+  rewind(@game.moves.size)
+  @typed = undone.word.text
+}
+
+pub fn start_over() {
+  @game = Game(@game.start)
+  rewind(0)
+  @typed = ""
+}
+
+fn rewind(moves: Int) {
+  @scene.rewind(moves)
+  @dye_version += 1
 }
 
 pub fn let_time_pass(seconds: F64) {

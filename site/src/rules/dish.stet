@@ -67,6 +67,8 @@ fn are_all_apart(floaters: [Floater]) -> Bool {
   true
 }
 
+pub fn Dish.has(self, letter: u8) -> Bool { afloat(@floaters, letter) > 0 }
+
 pub fn Dish.is_stray(self, letter: u8) -> Bool { appearances(@target, letter) == 0 }
 
 // How many of this letter are in the ring.

@@ -1,0 +1,21 @@
+import ./samples { at, moo, word }
+
+test "one O in the ring ticks off one of the target's two" {
+  expect target_marks(moo()).map(mark => mark.is_done) == [true, true, false]
+  expect stray_marks(moo()) == [Mark { letter: 'k', is_done: false }]
+}
+
+test "what's left to do follows the drops" {
+  var dish = moo()
+  expect what_is_left(dish) == "Bring in O. Clear out K."
+  _ = dish.drop(word("ski"), at(0, -300))
+  expect what_is_left(dish) == "Bring in O."
+  _ = dish.drop(word("so"), at(-950, 0))
+  expect what_is_left(dish) == ""
+}
+
+test "a word is described by the floating letters that it has" {
+  expect what_it_pushes("kimono", moo()) == "KIMONO pushes K, M and O twice."
+  expect what_it_pushes("voodoo", moo()) == "VOODOO pushes O 4 times."
+  expect what_it_pushes("tea", moo()) == "TEA pushes nothing in this dish."
+}

@@ -1,0 +1,49 @@
+.goal { display: grid; gap: 0.4rem }
+
+ul {
+  display: flex;
+  gap: 0.4rem;
+  margin: 0 0 0.35rem;
+  padding: 0;
+  list-style: none;
+}
+
+li { flex: 0 1 2.75rem; min-width: 0 }
+#strays li { flex-basis: 2.15rem }
+
+.token {
+  position: relative;
+  display: grid;
+  place-items: center;
+  width: 100%;
+  aspect-ratio: 1;
+  border: 2px solid white;
+  border-radius: 50%;
+  background: var(--dye);
+  color: white;
+  font: bold 1.5rem / 1 var(--font-heading);
+}
+
+.token.stray {
+  border-color: var(--dye);
+  border-radius: 26%;
+  background: white;
+  color: var(--dye);
+  font-size: 1.2rem;
+}
+
+.tick {
+  position: absolute;
+  right: -0.35rem;
+  bottom: -0.35rem;
+  display: grid;
+  place-items: center;
+  width: 1.1rem;
+  height: 1.1rem;
+  border-radius: 50%;
+  background: var(--gold);
+  box-shadow: 0 0 0 2px var(--background);
+  color: var(--background);
+}
+
+.tick :global(svg) { width: 0.8rem; height: 0.8rem; stroke-width: 4 }

@@ -12,6 +12,7 @@
   --background: #101c2b;
   --muted-foreground: #a5b4c6;
   --border: #2e435b;
+  --secondary: #263c56;
 }
 
 body {
@@ -22,7 +23,7 @@ main { padding: 1.5rem }
 
 h1 { font-size: 2.1rem; line-height: 1.1; color: var(--milk) }
 h1 em { font-weight: normal; color: var(--gold) }
-h2 { font-size: 1.35rem }
+h2 { font: bold 1.4rem var(--font-heading) }
 
 h3, .caption {
   color: var(--muted-foreground);
@@ -52,3 +53,22 @@ h3, .caption {
   h1 { font-size: 1.6rem }
   .table { grid-template: "header" "board" "panel" / minmax(0, 34rem) }
 }
+
+/* A word looks like a small bar of soap. */
+.soap {
+  display: block;
+  width: auto;
+  min-height: 0;
+  padding: 0.2rem 0.65rem 0.4rem;
+  border-radius: 0.65rem;
+  background: #e6e9f5;
+  color: #586175;
+  font: 1.1rem / 1.4 var(--font-heading);
+  letter-spacing: 0.03em;
+}
+
+.soap[role="option"] { cursor: pointer }
+.soap[role="option"]:hover { background: white }
+.soap[aria-checked="true"], .soap[aria-checked="true"]:hover { background: #fbe3a0 }
+.soap[aria-checked]::before, .soap[aria-checked]::after { display: none }
+.word-box:focus-within .soap[aria-selected="true"] { outline: 2px solid var(--gold); outline-offset: 1px }

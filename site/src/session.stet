@@ -4,7 +4,7 @@ import ./art/timeline
 import ./rules/game { Drop, Game }
 import ./rules/geometry { Point }
 import ./rules/recipes { DishNumber }
-import ./rules/words
+import ./soap
 
 pub var number: DishNumber = 1
 pub var game = Game(recipes.pour(@number))
@@ -20,27 +20,23 @@ pub var dye_version = 0
 live moves_landed = @scene.moves_landed(@game)
 pub live seen_dish = copy @game.dish_after(@moves_landed)
 
-pub var typed = ""
-pub live word = words.find(@typed.trim().lower_ascii())
-
-pub fn set_typed(text: Str) { @typed = text }
-
 pub fn drop_at(at: Point) {
-  chosen = @word else return
-  if @game.play(Drop { word: chosen, at }) { @typed = "" }
+  word = soap.word else return
+  if @game.play(Drop { word, at }) { soap.clear() }
 }
 
 // The word goes back in the field, ready to be dropped somewhere better.
 pub fn undo() {
   undone = @game.undo() else return
   rewind(@game.moves.size)
-  @typed = undone.word.text
+  soap.clear()
+  soap.pick(undone.word.text)
 }
 
 pub fn start_over() {
   @game = Game(@game.start)
   rewind(0)
-  @typed = ""
+  soap.clear()
 }
 
 fn rewind(moves: Int) {

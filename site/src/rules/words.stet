@@ -8,6 +8,7 @@ const source: [u8] = embed "words.txt"
 pub const all: List<Text> = source.words().list().map(word => word.utf8_lossy())
 
 pub const shortest_first: List<Text> = all.sorted_by(word => word.size)
+pub const longest = all.map(word => word.size).max() else 0
 
 // A word that can be dropped.
 pub type Word { pub readonly text: Text }

@@ -17,6 +17,7 @@ li { flex: 0 1 2.75rem; min-width: 0 }
   place-items: center;
   width: 100%;
   aspect-ratio: 1;
+  padding: 0;
   border: 2px solid white;
   border-radius: 50%;
   background: var(--dye);
@@ -31,6 +32,8 @@ li { flex: 0 1 2.75rem; min-width: 0 }
   color: var(--dye);
   font-size: 1.2rem;
 }
+
+.token[aria-pressed="true"] { box-shadow: 0 0 0 2px var(--background), 0 0 0 5px var(--gold) }
 
 .tick {
   position: absolute;

@@ -1,8 +1,10 @@
-// The letters to gather and to clear, each with a tick once it's where it belongs.
+// The letters to gather and to clear, each with a tick once it's where it belongs. Pressing one
+// searches the word list for it.
 import icons { Icon }
 import ../art/dyes
 import ../rules/tally { Mark }
 import ../session
+import ../soap
 
 pub view Goal() {
   <div class="goal">
@@ -19,13 +21,20 @@ pub view Goal() {
 }
 
 view Token(mark: Mark) {
-  <li
-    class="token"
-    class.stray={session.game.start.is_stray(mark.letter)}
-    class.done={mark.is_done}
-    style.--dye={dyes.color_of(mark.letter, session.game.start)}
-  >
-    {tally.capital(mark.letter)}
-    if mark.is_done { <span class="tick"><Icon name={icons.check}/></span> }
+  name = tally.capital(mark.letter)
+
+  <li>
+    <button
+      class="plain token"
+      class.stray={session.game.start.is_stray(mark.letter)}
+      class.done={mark.is_done}
+      style.--dye={dyes.color_of(mark.letter, session.game.start)}
+      aria-label="Find words with {name}"
+      aria-pressed={soap.wanted_letters.has(mark.letter)}
+      on.click={soap.toggle_wanted(mark.letter)}
+    >
+      {name}
+      if mark.is_done { <span class="tick"><Icon name={icons.check}/></span> }
+    </button>
   </li>
 }

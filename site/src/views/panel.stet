@@ -2,6 +2,7 @@
 import icons { Icon }
 import ../session
 import ./goal { Goal }
+import ./word_box { Spelled, WordBox }
 
 pub view Panel() {
   <section class="panel" aria-label="Controls">
@@ -13,7 +14,7 @@ pub view Panel() {
       <Victory/>
     } else {
       <Goal/>
-      <label>"Soap word" <input value={session.typed} on.input={session.set_typed(value)}/></label>
+      <WordBox/>
       <Tools/>
     }
   </section>
@@ -36,7 +37,9 @@ view Victory() {
     <p class="won-word" role="status">{session.game.start.target.upper_ascii()}</p>
     <h3>"The soap you used"</h3>
     <ol id="recipe">
-      for i, drop in session.game.drops() key i { <li>{drop.word.text}</li> }
+      for i, drop in session.game.drops() key i {
+        <li class="soap"><Spelled word={drop.word.text}/></li>
+      }
     </ol>
     <div class="tools">
       <button on.click={session.start_over()}><Icon name={icons.rotate_ccw}/>"Play again"</button>

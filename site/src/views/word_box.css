@@ -1,0 +1,49 @@
+/* The combobox draws its field and its list together, so the grid puts the words between them. */
+.word-box {
+  display: grid;
+  grid-template: "field" "prompt" "offer" "list" 7.3rem / minmax(0, 1fr);
+  gap: 0.45rem;
+}
+
+.word-box :global(input) {
+  grid-area: field;
+  width: 100%;
+  height: 2.9rem;
+  padding: 0 1rem;
+  border: 0;
+  border-radius: 0.9rem;
+  background: var(--milk);
+  color: #1b2636;
+  caret-color: currentcolor;
+  font: bold 1.4rem var(--font-heading);
+  letter-spacing: 0.04em;
+}
+
+.word-box :global(input::placeholder) { color: #6f7682; font: italic 1.15rem var(--font-heading) }
+
+#prompt { grid-area: prompt; min-height: 2lh }
+#offer { grid-area: offer }
+.no-words { grid-area: list; color: var(--muted-foreground) }
+
+.word-box :global([role="listbox"]) {
+  grid-area: list;
+  /* The widget sets a grid on the element itself, and the words should run on like text. */
+  display: flex !important;
+  flex-flow: row wrap;
+  align-content: start;
+  gap: 0.35rem;
+  max-height: none;
+  margin: -3px;
+  padding: 3px;
+  overflow-y: auto;
+  border: 0;
+  background: none;
+  scrollbar-width: thin;
+}
+
+b {
+  color: #111a27;
+  text-decoration: underline 3px var(--dye);
+  text-decoration-skip-ink: none;
+  text-underline-offset: 3px;
+}

@@ -1,0 +1,68 @@
+// The field for the soap word, with the list of words under it.
+import widgets/combobox { Combobox }
+import ../art/dyes
+import ../rules/finder
+import ../rules/tally
+import ../session
+import ../soap
+
+data Offer { heading: Text, words: List<Text> }
+
+live offer = if not soap.prefix.is_empty() {
+  Offer { heading: "From the word list", words: finder.starting_with(soap.prefix) }
+} else if not soap.wanted_letters.is_empty() {
+  Offer {
+    heading: "Words that push {tally.listed(soap.wanted_letters.map(tally.capital))}",
+    words: finder.pushing(soap.wanted_letters, session.game.start),
+  }
+} else {
+  Offer { heading: "Words to try", words: finder.to_try(session.seen_dish) }
+}
+
+live prompt = if soap.word is some(word) {
+  "{tally.what_it_pushes(word.text, session.game.start)} Now choose where to drop it."
+} else if soap.spelling.is_empty() {
+  "Type a word or pick one. Press any letters above to find words that push them."
+} else if @offer.words.first()?.starts_with(soap.spelling) == true {
+  "Keep typing, or pick a word."
+} else {
+  "That isn't in the word list."
+}
+
+pub view WordBox() {
+  <div class="word-box">
+    <p id="prompt" role="status">{@prompt}</p>
+    <p id="offer" class="caption">{@offer.heading}</p>
+    <Combobox
+      id="word"
+      aria-label="Soap word"
+      placeholder="Type a soap word"
+      autocapitalize="none"
+      spellcheck="false"
+      maxlength="20"
+      mode={:always_open}
+      popup_label={@offer.heading}
+      option_class="soap"
+      text={soap.typed}
+      options={@offer.words}
+      checked={[soap.spelling]}
+      no_options=""
+      on.input={soap.type_in(value)}
+      on.pick={soap.pick(value)}
+    >
+      view row(word) { <Spelled word={word}/> }
+    </Combobox>
+    if @offer.words.is_empty() { <p class="no-words">"No word fits."</p> }
+  </div>
+}
+
+// A word, with each letter that it would push underlined in that letter's dye.
+pub view Spelled(word: Str) {
+  for i, letter in word.bytes key i {
+    if session.game.start.has(letter) {
+      <b style.--dye={dyes.color_of(letter, session.game.start)}>"{Char(letter)}"</b>
+    } else {
+      "{Char(letter)}"
+    }
+  }
+}

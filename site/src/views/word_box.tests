@@ -1,0 +1,53 @@
+import test_tabs { BrowserTab, css, role, wait }
+import ../player { click_milk, drop, floats_at, open_game }
+
+with test_tabs
+
+fn offered(tab: BrowserTab) -> List<Text> { tab.texts(role(:option)) }
+fn prompt_of(tab: BrowserTab) -> Text { tab.texts(css("#prompt")).join("") }
+
+test "a typed word says what it pushes, whatever its case and spaces" {
+  tab = open_game()
+  tab.type("Soap word", " Neon ")
+  expect prompt_of(tab) == "NEON pushes N twice, E and O. Now choose where to drop it."
+  expect offered(tab) == ["neon"] and tab.texts(css(".soap b")) == ["n", "e", "o", "n"]
+}
+
+test "half a word, or one that isn't in the list, can't be dropped" {
+  tab = open_game()
+  drop(tab, "gn", 0, 0)
+  expect prompt_of(tab) == "Keep typing, or pick a word."
+  drop(tab, "gug", 0, 0)
+  expect prompt_of(tab) == "That isn't in the word list." and offered(tab).has("gum")
+  expect tab.has_text(css("#score"), "0 drops") and floats_at(tab, -74, -235) == "a stray"
+  tab.type("Soap word", "?!")
+  expect tab.is_visible("No word fits.")
+}
+
+test "Enter completes a word" {
+  tab = open_game()
+  tab.type("Soap word", "gn")
+  tab.press("enter")
+  expect tab.value("Soap word") == "gnu"
+}
+
+test "pressing letters finds words for them, and the list stays while they're tried" {
+  tab = open_game()
+  tab.click("Find words with G")
+  tab.click("Find words with U")
+  expect tab.is_visible("Words that push G and U") and offered(tab)[..2] == ["bug", "guru"]
+  tab.click(role(:option, "guru"))
+  expect prompt_of(tab).starts_with("GURU pushes G and U twice.") and offered(tab)[0] == "bug"
+  tab.click("Find words with G")
+  expect tab.is_visible("Words that push U")
+}
+
+test "a word is used up by its drop, so a double click drops it once" {
+  tab = open_game()
+  tab.type("Soap word", "up")
+  click_milk(tab, -109, -407)
+  click_milk(tab, -109, -407)
+  wait(2s)
+  expect tab.has_text(css("#score"), "1 drop") and tab.value("Soap word") == ""
+  expect tab.is_visible("Words to try")
+}

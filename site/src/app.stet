@@ -1,9 +1,11 @@
 // Soap Words in Milk: drop words into a dish, and herd the letters that flee from them.
+import ./session
+import ./soap
 import ./views/board { Board }
 import ./views/panel { Panel }
 
 view Page() {
-  <main>
+  <main on.keydown={start_typing(event)}>
     <div class="table">
       <header>
         <h1>"Soap Words " <em>"in"</em> " Milk"</h1>
@@ -15,4 +17,15 @@ view Page() {
       <Panel/>
     </div>
   </main>
+}
+
+// A letter that's typed anywhere begins a new word.
+fn start_typing(event: KeyEvent) {
+  if event.in_text_field or event.ctrl or event.alt or event.meta { return }
+  if event.key.size != 1 or event.key.lower_ascii()[0] is not 'a'..='z' { return }
+  if session.game.is_won() { return }
+
+  event.prevent_default()
+  soap.type_in(event.key)
+  Window.focus("word")
 }

@@ -21,9 +21,9 @@ test "a word drives away just its own letters, which trail dye" {
   tab = open_game()
   before = dye_samples(tab)
 
-  // The U is 500 from the soap, so it goes 235.
+  // The U is 500 from the soap, so it goes 235, and then 30 more to clear the ring's line.
   drop(tab, "up", -109, -407)
-  expect floats_at(tab, -109, 93) == "nothing" and floats_at(tab, -109, 360) == "a stray"
+  expect floats_at(tab, -109, 93) == "nothing" and floats_at(tab, -109, 358) == "a stray"
   expect floats_at(tab, -74, -235) == "a stray"
   expect dye_samples(tab) != before
 }
@@ -48,16 +48,18 @@ test "letters are ticked off as they get where they belong, until the dish is wo
 }
 
 test "Undo puts back the letters, the dye and the word, even in the middle of a move" {
-  tab = open_game()
+  set_time_limit(120s)
+  tab = open_game(is_animated: true)
   expect tab.is_disabled("Undo") and tab.is_disabled("Start over")
   drop(tab, "gnu", 700, -300)
+  wait(1500ms)
   before = dye_samples(tab)
   tab.type("Soap word", "bee")
   click_milk(tab, -900, 300)
   wait(500ms)
   expect dye_samples(tab) != before
   tab.click("Undo")
-  wait(2s)
+  wait(500ms)
   expect dye_samples(tab) == before and floats_at(tab, -656, 236) == "a target letter"
   expect tab.value("Soap word") == "bee" and tab.has_text(css("#score"), "1 drop")
 }
@@ -70,4 +72,13 @@ test "playing again starts from a clean dish" {
   wait(300ms)
   expect dye_samples(tab) == clean and floats_at(tab, -109, 93) == "a stray"
   expect tab.has_text(css("#score"), "0 drops") and tab.count(css(".done")) == 0
+}
+
+test "drops that are made in a hurry all play out, and the win waits for the letters" {
+  set_time_limit(120s)
+  tab = open_game(is_animated: true)
+  solve_first_dish(tab)
+  expect tab.has_text(css("#score"), "3 drops") and not tab.is_visible("Gathered")
+  wait(5s)
+  expect tab.is_visible("Gathered") and floats_at(tab, 0, 870) == "a target letter"
 }

@@ -1,11 +1,13 @@
 // What a player does, for the page tests. Places are in the dish's own units.
 import test_tabs { BrowserTab, TestColor, css, open_blank_tab, wait }
 
-// A small window with few frames keeps the tests quick.
-pub fn open_game() -> BrowserTab {
+// A small window with few frames and no animation keeps the tests quick.
+pub fn open_game(is_animated: Bool = false, has_touch: Bool = false) -> BrowserTab {
   tab = open_blank_tab()
   tab.resize(1000, 640)
   tab.set_frame_rate(10)
+  tab.set_reduced_motion(not is_animated)
+  if has_touch { tab.add_touch_screen() }
   tab.visit("/")
   wait(300ms)
   tab
@@ -25,11 +27,11 @@ pub fn click_milk(tab: BrowserTab, x: Int, y: Int) {
   tab.pointer_up()
 }
 
-// Drops a word, and waits until the milk is still.
+// Drops a word, and waits for the frame that shows it.
 pub fn drop(tab: BrowserTab, word: Str, x: Int, y: Int) {
   tab.type("Soap word", word)
   click_milk(tab, x, y)
-  wait(3500ms)
+  wait(200ms)
 }
 
 pub fn surface_color(tab: BrowserTab, x: Int, y: Int) -> TestColor {

@@ -18,6 +18,7 @@ pub var dye_version = 0
 
 // The dish as the player sees it. The panel follows this, so that it never runs ahead of the milk.
 live moves_landed = @scene.moves_landed(@game)
+pub live have_letters_landed = @moves_landed == @game.moves.size
 pub live seen_dish = copy @game.dish_after(@moves_landed)
 
 pub fn drop_at(at: Point) {
@@ -47,11 +48,22 @@ fn rewind(moves: Int) {
 pub fn let_time_pass(seconds: F64) {
   if @scene.is_still(@game) { return }
 
-  @between_ticks += seconds * timeline.ticks_a_second
+  // A scene that has fallen behind the game hurries.
+  speed = min(2 * (@game.moves.size - @scene.moves_shown) - 1, 5)
+  @between_ticks += seconds * timeline.ticks_a_second * F64(speed)
   while @between_ticks >= 1.0 {
     @scene.step(@game)
     @between_ticks -= 1.0
   }
 
+  @dye_version += 1
+}
+
+// For someone who has asked for less motion, a move happens all at once.
+pub fn skip_a_move() {
+  if @scene.is_still(@game) { return }
+
+  shown = @scene.moves_shown
+  while @scene.moves_shown == shown { @scene.step(@game) }
   @dye_version += 1
 }

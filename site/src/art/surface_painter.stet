@@ -62,7 +62,7 @@ fn finale_progress(move: Move, now: F64) -> F64 {
 }
 
 // A solved dish is signed with its word, along the bottom of the rim.
-pub fn place_in_word(index: Int, dish: Dish) -> Vector {
+fn place_in_word(index: Int, dish: Dish) -> Vector {
   letter = dish.floaters[index].letter
   repeats_before = dish.floaters[..index].count(other => other.letter == letter)
   places = List.filled_by(dish.target.size, i => i).filter(i => dish.target[i] == letter)
@@ -105,7 +105,7 @@ fn paint_ripples(pen: CanvasRenderingContext2D, move: Move, now: F64) {
 
 // Paints a letter at the pen's origin. The target's letters are solid beads and the strays are pale
 // tiles, so that nobody has to tell them apart by color.
-pub fn paint_letter(pen: CanvasRenderingContext2D, letter: u8, dish: Dish) {
+fn paint_letter(pen: CanvasRenderingContext2D, letter: u8, dish: Dish) {
   (color, is_stray) = (dyes.color_of(letter, dish), dish.is_stray(letter))
   trace_outline(pen, is_stray, 9.0)
   pen.fill_style = "rgb(50 30 20 / 0.28)"

@@ -27,16 +27,24 @@ pub fn Game.is_won(self) -> Bool { @dish().is_solved() }
 
 pub fn Game.drops(self) -> List<Drop> { @moves.map(move => move.drop) }
 
+// The move that a drop would make, without making it.
+pub fn Game.try_out(self, drop: Drop) -> Move? {
+  if @is_won() or not drop.at.is_on_milk() { return none }
+
+  var after = copy @dish()
+  trails = after.drop(drop.word, drop.at)
+  Move { drop, trails, after }
+}
+
 // Returns false, and changes nothing, if the soap misses the milk or the dish is already solved.
 pub fn Game.play(edit self, drop: Drop) -> Bool {
   claim result == (drop.at.is_on_milk() and not old @is_won())
   claim if result { @drops() == old @drops() + [drop] } else { identical(self, old self) }
 
-  if @is_won() or not drop.at.is_on_milk() { return false }
+  // The forecast is never wrong.
+  claim if result { @moves.last() == old @try_out(drop) }
 
-  var after = copy @dish()
-  trails = after.drop(drop.word, drop.at)
-  @moves.push(Move { drop, trails, after })
+  @moves.push(@try_out(drop) else return false)
   true
 }
 

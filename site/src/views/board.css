@@ -23,3 +23,8 @@ canvas {
   background: #fcf8ee;
   box-shadow: 0 0 0 1px rgb(70 80 100 / 0.3);
 }
+
+/* A finger can scroll the page from here, except while it has a word to aim. */
+.armed { cursor: crosshair; touch-action: none }
+
+#dish:focus-visible { outline: 3px solid var(--gold); outline-offset: 2px }

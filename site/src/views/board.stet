@@ -1,21 +1,57 @@
 // The dish itself. The dye has a canvas of its own, since it's slow to paint and often still.
 import browser
+import ../aiming
+import ../art/forecast_painter { paint_paths, paint_soap }
 import ../art/milk_painter { paint_milk, start_frame }
 import ../art/surface_painter { paint_surface }
 import ../rules/geometry { Point }
+import ../rules/tally
 import ../session
+import ../soap
 
 pub view Board() {
   <div class="board">
     <canvas id="milk" aria-hidden="true"></canvas>
     <canvas
       id="dish"
-      role="img"
-      aria-label="The dish"
-      on.pointerup={session.drop_at(point_of(event))}
+      class.armed={soap.word is not none}
+      tabindex="0"
+      role="application"
+      aria-label="The dish. The arrow keys aim the soap, and Enter drops it."
+      on.pointerdown={if event.button == 0 { aiming.press(event.id, point_of(event)) }}
+      on.pointermove={aiming.move(event.id, point_of(event))}
+      on.pointerup={aiming.lift(event.id, point_of(event))}
+      on.pointercancel={aiming.cancel(event.id)}
+      on.pointerleave={aiming.cancel(event.id)}
+      on.keydown={press_key(event)}
       on.mount={await animate(element)}
     ></canvas>
+    <p id="forecast" class="sr-only" role="status">{@forecast_in_words}</p>
   </div>
+}
+
+live forecast_in_words = match aiming.forecast {
+  none => ""
+  some(move) if move.after.is_solved() => "A drop here would solve the dish."
+  some(move) => "After a drop here: {tally.what_is_left(move.after)}"
+}
+
+fn press_key(event: KeyEvent) {
+  if soap.word is none or event.ctrl or event.alt or event.meta { return }
+
+  step = if event.shift { 10.0 } else { 50.0 }
+  match event.key {
+    "ArrowLeft" => aiming.nudge(-step, 0.0)
+    "ArrowRight" => aiming.nudge(step, 0.0)
+    "ArrowUp" => aiming.nudge(0.0, -step)
+    "ArrowDown" => aiming.nudge(0.0, step)
+
+    // The Enter that picked the word may still be held down.
+    "Enter" | " " => if not event.repeat { aiming.let_go() }
+    else => return
+  }
+
+  event.prevent_default()
 }
 
 fn point_of(event: PointerEvent) -> Point {
@@ -31,20 +67,33 @@ fn animate(canvas: HTMLCanvasElement) {
   loop {
     now = await Window.next_frame()
 
+    is_calm = Window.matches_media("(prefers-reduced-motion: reduce)")
+
     // A hidden tab gets no frames, so a long gap counts as a short one.
-    session.let_time_pass(min(now - last_frame, 100.0) / 1000.0)
+    if is_calm {
+      session.skip_a_move()
+    } else {
+      session.let_time_pass(min(now - last_frame, 100.0) / 1000.0)
+    }
+
     last_frame = now
 
-    _ = fit(canvas)
     if fit(milk.canvas) or painted_version != session.dye_version {
       start_frame(milk)
       paint_milk(milk, session.scene.marbling)
       painted_version = session.dye_version
     }
 
-    start_frame(surface)
-    paint_surface(surface, session.game, session.scene, session.between_ticks, now / 1000.0)
+    paint_above_milk(surface, if is_calm { 0.0 } else { now / 1000.0 })
   }
+}
+
+fn paint_above_milk(pen: CanvasRenderingContext2D, seconds: F64) {
+  _ = fit(pen.canvas)
+  start_frame(pen)
+  if aiming.forecast is some(move) { paint_paths(pen, session.seen_dish, move) }
+  paint_surface(pen, session.game, session.scene, session.between_ticks, seconds)
+  if aiming.forecast is some(move) { paint_soap(pen, move) }
 }
 
 // Gives a canvas a pixel for each of the screen's. Returns true if that has wiped it.

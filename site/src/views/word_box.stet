@@ -48,7 +48,10 @@ pub view WordBox() {
       checked={[soap.spelling]}
       no_options=""
       on.input={soap.type_in(value)}
-      on.pick={soap.pick(value)}
+      on.pick={
+        soap.pick(value)
+        Window.focus("dish")
+      }
     >
       view row(word) { <Spelled word={word}/> }
     </Combobox>

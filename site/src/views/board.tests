@@ -1,0 +1,92 @@
+import test_tabs { BrowserTab, css, wait }
+import ../player { aim, floats_at, open_game, pixels, surface_color }
+
+with test_tabs
+
+const dish = css("#dish")
+
+fn has_dropped(tab: BrowserTab) -> Bool { not tab.has_text(css("#score"), "0 drops") }
+
+fn is_ink(tab: BrowserTab, x: Int, y: Int) -> Bool {
+  color = surface_color(tab, x, y)
+  color.a == 255 and color.r < 140
+}
+
+test "the forecast shows where a letter would go, with an arrow for each push" {
+  tab = open_game()
+  tab.type("Soap word", "tutu")
+  aim(tab, -109, -407)
+  wait(200ms)
+
+  // The U would go down from 93 to 358, which just clears the ring's line, and then on to 527. The
+  // barbs of an arrow reach 24 back from its tip, and 20 to each side.
+  expect is_ink(tab, -109, 220) and is_ink(tab, -109, 430)
+  expect surface_color(tab, -127, 336).a == 255 and surface_color(tab, -127, 220).a == 0
+  expect surface_color(tab, -109, 560).a > 100 and surface_color(tab, -109, 610).a == 0
+  expect tab.texts(css("#forecast")) == ["After a drop here: Bring in O, N and E. Clear out G."]
+  expect not has_dropped(tab)
+}
+
+test "letting go off the milk drops nothing, and keeps the word" {
+  tab = open_game()
+  tab.type("Soap word", "up")
+  aim(tab, 0, 0)
+  tab.pointer_down()
+  aim(tab, 950, 950)
+  tab.pointer_up()
+  expect not has_dropped(tab) and tab.value("Soap word") == "up"
+}
+
+test "a right click drops nothing" {
+  tab = open_game()
+  tab.type("Soap word", "up")
+  tab.right_click(dish)
+  expect not has_dropped(tab)
+}
+
+test "a finger aims as it slides, and drops where it lifts" {
+  tab = open_game(has_touch: true)
+  tab.type("Soap word", "up")
+  tab.finger_down(dish, pixels(tab, 400), pixels(tab, 0))
+  tab.finger_move(dish, pixels(tab, -109), pixels(tab, -407))
+  expect not has_dropped(tab)
+  tab.finger_up()
+  wait(200ms)
+  expect has_dropped(tab) and floats_at(tab, -109, 358) == "a stray"
+}
+
+test "a second finger, or a touch that's interrupted, drops nothing" {
+  tab = open_game(has_touch: true)
+  tab.type("Soap word", "up")
+  tab.finger_down(dish, pixels(tab, 400), pixels(tab, 0))
+  tab.finger_down(dish, pixels(tab, -400), pixels(tab, 0), finger: 2)
+  tab.finger_up(finger: 2)
+  tab.cancel_touch()
+  expect not has_dropped(tab)
+  tab.tap(dish)
+  expect has_dropped(tab)
+}
+
+test "a word can be typed, aimed and dropped with the keyboard alone" {
+  tab = open_game()
+  for key in ["u", "p", "enter"] { tab.press(key) }
+  expect tab.value("Soap word") == "up" and tab.is_focused(dish) and not has_dropped(tab)
+
+  // From the middle, this takes the soap to (-110, -400).
+  for key in ["left", "left", "shift+left"] { tab.press(key) }
+  for _ in 0..8 { tab.press("up") }
+  tab.press("enter")
+  wait(200ms)
+  expect has_dropped(tab) and floats_at(tab, -109, 358) == "a stray"
+  tab.press("g")
+  expect tab.value("Soap word") == "g" and tab.is_focused("Soap word")
+}
+
+test "an Enter that's held down picks the word and doesn't drop it" {
+  tab = open_game()
+  tab.type("Soap word", "up")
+  tab.key_down("enter")
+  tab.key_repeat("enter")
+  tab.key_up("enter")
+  expect tab.is_focused(dish) and not has_dropped(tab)
+}

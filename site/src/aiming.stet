@@ -1,6 +1,7 @@
 // Where the soap is being held, by a mouse, a finger or the arrow keys.
 import ./rules/game { Drop, Move }
 import ./rules/geometry { Point }
+import ./rules/solver
 import ./session
 import ./soap
 
@@ -10,7 +11,7 @@ var chosen: Point? = none
 // The pointer that's down on the dish. Any other is ignored until it lifts.
 var pointer_id: Int? = none
 
-live aim = @chosen else session.game.start.ring.center
+live aim = @chosen else soap.hinted_place else session.game.start.ring.center
 
 // What would happen if the word were dropped now.
 pub live forecast = foresee()
@@ -20,20 +21,31 @@ fn foresee() -> Move? {
   session.game.try_out(Drop { word: try soap.word, at: @aim })
 }
 
+pub fn give_hint() {
+  soap.take_hint(solver.hint(session.game.dish()) else return)
+  @chosen = none
+}
+
+// A pointer that's near a hint's cross is taken to be right on it.
+fn snapped(at: Point) -> Point {
+  cross = soap.hinted_place else return at
+  if geometry.distance(at, cross) < 80.0 { cross } else { at }
+}
+
 pub fn press(id: Int, at: Point) {
   if @pointer_id is not none { return }
   @pointer_id = id
-  @chosen = at
+  @chosen = snapped(at)
 }
 
 pub fn move(id: Int, at: Point) {
-  if (@pointer_id else id) == id { @chosen = at }
+  if (@pointer_id else id) == id { @chosen = snapped(at) }
 }
 
 pub fn lift(id: Int, at: Point) {
   if @pointer_id != id { return }
   @pointer_id = none
-  @chosen = at
+  @chosen = snapped(at)
   let_go()
 }
 

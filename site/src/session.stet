@@ -1,9 +1,11 @@
 // The state of the game that's being played, and everything that a player can do to it.
+import worker
 import ./art/scene { Scene }
 import ./art/timeline
 import ./rules/game { Drop, Game }
 import ./rules/geometry { Point }
 import ./rules/recipes { DishNumber }
+import ./rules/solver
 import ./soap
 
 pub var number: DishNumber = 1
@@ -20,6 +22,17 @@ pub var dye_version = 0
 live moves_landed = @scene.moves_landed(@game)
 pub live have_letters_landed = @moves_landed == @game.moves.size
 pub live seen_dish = copy @game.dish_after(@moves_landed)
+
+// Par is the number of drops that following every hint would take. It's none until that's known.
+pub var par: Int? = none
+
+task find_par {
+  restart on @number
+
+  @par = none
+  start = copy @game.start
+  @par = await worker.run(() => solver.solve(start)?.size) else return
+}
 
 pub fn drop_at(at: Point) {
   word = soap.word else return

@@ -1,4 +1,6 @@
 // The word that's being chosen, and what the list of words is being searched for.
+import ./rules/game { Drop }
+import ./rules/geometry { Point }
 import ./rules/words
 
 pub var typed = ""
@@ -9,20 +11,33 @@ pub live word = words.find(@spelling)
 pub var prefix = ""
 pub var wanted_letters: List<u8> = []
 
+// The place that a hint gave for this word. It's forgotten as soon as the word changes.
+pub var hinted_place: Point? = none
+
 fn tidied(text: Str) -> Text { text.trim().lower_ascii() }
 
 pub fn type_in(text: Str) {
   @typed = text
   @prefix = tidied(text)
   @wanted_letters = []
+  @hinted_place = none
 }
 
-pub fn pick(text: Str) { @typed = text }
+pub fn pick(text: Str) {
+  if text != @spelling { @hinted_place = none }
+  @typed = text
+}
+
+pub fn take_hint(hint: Drop) {
+  type_in("")
+  @typed = hint.word.text
+  @hinted_place = hint.at
+}
 
 pub fn clear() { type_in("") }
 
 pub fn toggle_wanted(letter: u8) {
-  @typed = ""
+  pick("")
   @prefix = ""
   if @wanted_letters.has(letter) {
     @wanted_letters.retain(other => other != letter)

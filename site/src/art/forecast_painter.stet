@@ -2,7 +2,7 @@
 import browser
 import ../rules/dish { Dish, Floater, Trail }
 import ../rules/game { Move }
-import ../rules/geometry
+import ../rules/geometry { Point }
 import ./dyes
 import ./milk_painter { trace_circle }
 import ./surface_painter { serif }
@@ -48,6 +48,24 @@ fn paint_arrow(pen: CanvasRenderingContext2D, from: Vector, angle: F64, length: 
   pen.move_to(length - 24.0, -20)
   pen.line_to(length, 0)
   pen.line_to(length - 24.0, 20)
+  stroke_in_ink(pen)
+  pen.restore()
+}
+
+// Marks the place that a hint gives.
+pub fn paint_cross(pen: CanvasRenderingContext2D, place: Point) {
+  at = Vector.of(place)
+  pen.begin_path()
+  for slope in [-1.0, 1.0] {
+    pen.move_to(at.x - 20.0, at.y - 20.0 * slope)
+    pen.line_to(at.x + 20.0, at.y + 20.0 * slope)
+  }
+
+  stroke_in_ink(pen)
+}
+
+// A line of milk round the ink keeps it clear over any dye.
+fn stroke_in_ink(pen: CanvasRenderingContext2D) {
   pen.line_cap = :round
   pen.line_join = :round
   for (width, color) in [(18.0, dyes.milk), (8.0, ink)] {
@@ -55,8 +73,6 @@ fn paint_arrow(pen: CanvasRenderingContext2D, from: Vector, angle: F64, length: 
     pen.stroke_style = color
     pen.stroke()
   }
-
-  pen.restore()
 }
 
 // The soap is a bubble, with its word on a label.

@@ -61,3 +61,13 @@ fn times(count: Int) -> Text {
     else => " {count} times"
   }
 }
+
+pub fn verdict(drops: Int, par: Int?) -> Text {
+  solved = "Solved in {drops.with_noun("drop", "drops")}"
+  over = drops - (par else return "{solved}.")
+  if over < 0 {
+    return "{solved}, which is {-over} under par. You beat the hints!"
+  }
+
+  if over == 0 { "{solved}, which is right on par." } else { "{solved}, which is {over} over par." }
+}

@@ -19,3 +19,10 @@ test "a word is described by the floating letters that it has" {
   expect what_it_pushes("voodoo", moo()) == "VOODOO pushes O 4 times."
   expect what_it_pushes("tea", moo()) == "TEA pushes nothing in this dish."
 }
+
+test "a win is measured against par, once that's known" {
+  expect verdict(1, 3) == "Solved in 1 drop, which is 2 under par. You beat the hints!"
+  expect verdict(3, 3) == "Solved in 3 drops, which is right on par."
+  expect verdict(7, 3) == "Solved in 7 drops, which is 4 over par."
+  expect verdict(7, none) == "Solved in 7 drops."
+}

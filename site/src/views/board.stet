@@ -1,7 +1,7 @@
 // The dish itself. The dye has a canvas of its own, since it's slow to paint and often still.
 import browser
 import ../aiming
-import ../art/forecast_painter { paint_paths, paint_soap }
+import ../art/forecast_painter { paint_cross, paint_paths, paint_soap }
 import ../art/milk_painter { paint_milk, start_frame }
 import ../art/surface_painter { paint_surface }
 import ../rules/geometry { Point }
@@ -94,6 +94,7 @@ fn paint_above_milk(pen: CanvasRenderingContext2D, seconds: F64) {
   if aiming.forecast is some(move) { paint_paths(pen, session.seen_dish, move) }
   paint_surface(pen, session.game, session.scene, session.between_ticks, seconds)
   if aiming.forecast is some(move) { paint_soap(pen, move) }
+  if soap.hinted_place is some(place) { paint_cross(pen, place) }
 }
 
 // Gives a canvas a pixel for each of the screen's. Returns true if that has wiped it.

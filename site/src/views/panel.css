@@ -15,17 +15,20 @@
 
 .score p { color: var(--muted-foreground); font-variant-numeric: tabular-nums }
 
+.score strong { color: var(--foreground) }
+
 .tools { display: flex; gap: 0.5rem }
 .tools button { flex: 1 1 auto }
 
 .victory { display: grid; gap: 0.6rem }
 
 .won-word {
-  margin-bottom: 0.4rem;
   color: var(--gold);
   font: bold 2.9rem / 1 var(--font-heading);
   letter-spacing: 0.06em;
 }
+
+#verdict { margin-bottom: 0.6rem }
 
 #recipe {
   display: flex;

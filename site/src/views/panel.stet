@@ -1,5 +1,7 @@
 // Everything beside the dish.
 import icons { Icon }
+import ../aiming
+import ../rules/tally
 import ../session
 import ./goal { Goal }
 import ./word_box { Spelled, WordBox }
@@ -8,7 +10,10 @@ pub view Panel() {
   <section class="panel" aria-label="Controls">
     <div class="score">
       <h2>"Dish {session.number}"</h2>
-      <p id="score">{session.game.moves.size.with_noun("drop", "drops")}</p>
+      <p id="score">
+        <strong>{session.game.moves.size.with_noun("drop", "drops")}</strong>
+        if session.par is some(par) { " · par {par}" }
+      </p>
     </div>
     if session.seen_dish.is_solved() {
       <Victory/>
@@ -28,6 +33,15 @@ view Tools() {
     <button disabled={session.game.moves.is_empty()} on.click={session.start_over()}>
       <Icon name={icons.rotate_ccw}/>"Start over"
     </button>
+    <button
+      disabled={session.game.is_won()}
+      on.click={
+        aiming.give_hint()
+        Window.focus("dish")
+      }
+    >
+      <Icon name={icons.lightbulb}/>"Hint"
+    </button>
   </div>
 }
 
@@ -35,6 +49,7 @@ view Victory() {
   <div class="victory">
     <h3>"Gathered"</h3>
     <p class="won-word" role="status">{session.game.start.target.upper_ascii()}</p>
+    <p id="verdict">{tally.verdict(session.game.moves.size, session.par)}</p>
     <h3>"The soap you used"</h3>
     <ol id="recipe">
       for i, drop in session.game.drops() key i {

@@ -20,7 +20,13 @@ live offer = if not soap.prefix.is_empty() {
 }
 
 live prompt = if soap.word is some(word) {
-  "{tally.what_it_pushes(word.text, session.game.start)} Now choose where to drop it."
+  next = if soap.hinted_place is none {
+    "Now choose where to drop it."
+  } else {
+    "Try it on the cross."
+  }
+
+  "{tally.what_it_pushes(word.text, session.game.start)} {next}"
 } else if soap.spelling.is_empty() {
   "Type a word or pick one. Press any letters above to find words that push them."
 } else if @offer.words.first()?.starts_with(soap.spelling) == true {

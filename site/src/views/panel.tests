@@ -1,0 +1,44 @@
+import test_tabs { css, wait }
+import ../player { click_milk, drop, open_game, solve_first_dish, surface_color }
+
+with test_tabs
+
+test "following every hint solves the dish in par" {
+  tab = open_game()
+  expect tab.texts(css("#score")) == ["0 drops · par 3"]
+  for _ in 0..3 {
+    tab.click("Hint")
+    tab.press("enter")
+    wait(200ms)
+  }
+
+  expect tab.texts(css("#verdict")) == ["Solved in 3 drops, which is right on par."]
+}
+
+test "a word that pushes nothing still counts as a drop" {
+  tab = open_game()
+  drop(tab, "milk", 0, 0)
+  solve_first_dish(tab)
+  expect tab.texts(css("#verdict")) == ["Solved in 4 drops, which is 1 over par."]
+}
+
+test "a click near the hint's cross lands on it" {
+  tab = open_game()
+  tab.click("Hint")
+  expect tab.texts(css("#prompt")) == ["GNU pushes G, N and U. Try it on the cross."]
+
+  // The cross is at (700, -300). From here, the N would have gone well below the ring.
+  click_milk(tab, 700, -370)
+  wait(200ms)
+  expect tab.texts(css(".done")) == ["N", "G"]
+}
+
+test "the cross goes when the word is changed" {
+  tab = open_game()
+  tab.click("Hint")
+  wait(200ms)
+  expect surface_color(tab, 700, -300).a == 255
+  tab.type("Soap word", "gum")
+  wait(200ms)
+  expect surface_color(tab, 700, -300).a == 0
+}

@@ -6,10 +6,11 @@ import ./rules/game { Drop, Game }
 import ./rules/geometry { Point }
 import ./rules/recipes { DishNumber }
 import ./rules/solver
+import ./saving
 import ./soap
 
-pub var number: DishNumber = 1
-pub var game = Game(recipes.pour(@number))
+pub var number = saving.kept.current
+pub var game = saving.kept.game_to_open(@number)
 pub var scene = Scene(@game.start)
 
 // How far the clock has got toward the scene's next tick, from 0 to 1.
@@ -23,6 +24,10 @@ live moves_landed = @scene.moves_landed(@game)
 pub live have_letters_landed = @moves_landed == @game.moves.size
 pub live seen_dish = copy @game.dish_after(@moves_landed)
 
+// This is true when the scene is showing a win that the player already knows about.
+var is_looking_back = @game.is_won()
+pub live shows_victory = @is_looking_back or @seen_dish.is_solved()
+
 // Par is the number of drops that following every hint would take. It's none until that's known.
 pub var par: Int? = none
 
@@ -34,9 +39,23 @@ task find_par {
   @par = await worker.run(() => solver.solve(start)?.size) else return
 }
 
+pub fn open(chosen: DishNumber) {
+  @number = chosen
+  @game = saving.kept.game_to_open(chosen)
+  @scene = Scene(@game.start)
+  @dye_version += 1
+  @is_looking_back = @game.is_won()
+  soap.clear()
+  saving.set_current(chosen)
+}
+
+pub fn open_next() { open(saving.kept.next_unsolved(@number)) }
+
 pub fn drop_at(at: Point) {
   word = soap.word else return
-  if @game.play(Drop { word, at }) { soap.clear() }
+  if not @game.play(Drop { word, at }) { return }
+  soap.clear()
+  saving.record(@number, @game)
 }
 
 // The word goes back in the field, ready to be dropped somewhere better.
@@ -45,12 +64,15 @@ pub fn undo() {
   rewind(@game.moves.size)
   soap.clear()
   soap.pick(undone.word.text)
+  saving.record(@number, @game)
 }
 
 pub fn start_over() {
   @game = Game(@game.start)
+  @is_looking_back = false
   rewind(0)
   soap.clear()
+  saving.record(@number, @game)
 }
 
 fn rewind(moves: Int) {

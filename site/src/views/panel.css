@@ -28,7 +28,7 @@
   letter-spacing: 0.06em;
 }
 
-#verdict { margin-bottom: 0.6rem }
+.victory .primary { height: 2.9rem; margin: 0.3rem 0 0.8rem; font-size: 1.05rem }
 
 #recipe {
   display: flex;

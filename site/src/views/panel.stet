@@ -15,7 +15,7 @@ pub view Panel() {
         if session.par is some(par) { " · par {par}" }
       </p>
     </div>
-    if session.seen_dish.is_solved() {
+    if session.shows_victory {
       <Victory/>
     } else {
       <Goal/>
@@ -50,6 +50,9 @@ view Victory() {
     <h3>"Gathered"</h3>
     <p class="won-word" role="status">{session.game.start.target.upper_ascii()}</p>
     <p id="verdict">{tally.verdict(session.game.moves.size, session.par)}</p>
+    <button class="primary" autofocus on.click={session.open_next()}>
+      "Next dish" <Icon name={icons.arrow_right}/>
+    </button>
     <h3>"The soap you used"</h3>
     <ol id="recipe">
       for i, drop in session.game.drops() key i {

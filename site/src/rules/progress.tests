@@ -1,0 +1,55 @@
+import ./samples { at, word }
+import ./solver
+
+// A win that begins with this many drops that push nothing.
+fn win(number: DishNumber, wasted: Int = 0) -> Game {
+  dish = recipes.pour(number)
+  idle =
+    words.all.first_where(text => not text.bytes.any(it => dish.has(it))) else panic("no idle word")
+  solution = solver.solve(dish) else panic("the dish wasn't solved")
+  game.replay(dish, List.filled(wasted, Drop { word: word(idle), at: at(0, 0) }) + solution)
+}
+
+fn begun(number: DishNumber) -> Game {
+  game.replay(recipes.pour(number), [Drop { word: word("gnu"), at: at(5, -7) }])
+}
+
+test "the shortest win is kept" {
+  var progress = Progress {}
+  for (wasted, kept) in [(2, 2), (3, 2), (0, 0), (1, 0)] {
+    progress.record(1, win(1, wasted))
+    expect progress.best_game(1) == win(1, kept)
+  }
+}
+
+test "an unfinished attempt is opened before the best win, until it's given up" {
+  var progress = Progress {}
+  progress.record(1, win(1))
+  progress.record(1, begun(1))
+  expect json.decode<Progress>(json.encode(progress)).game_to_open(1) == begun(1)
+  progress.record(1, Game(recipes.pour(1)))
+  expect progress.game_to_open(1) == win(1)
+  expect progress.game_to_open(2).moves.is_empty()
+}
+
+test "saved drops that don't win aren't a win, and don't keep a real one out" {
+  var progress = Progress {}
+  progress.best[1] = [SavedDrop { word: "gnu", x: 0, y: 0 }, SavedDrop { word: "zzz", x: 0, y: 0 }]
+  expect progress.best_game(1) is none and progress.next_unsolved(12) == 1
+  progress.record(1, win(1))
+  expect progress.best_game(1) == win(1)
+}
+
+test "the next dish goes round the message before it goes on" {
+  var progress = Progress {}
+  for number in [1, 2, 4, 5, 6, 7, 8, 9, 10, 11, 12] {
+    progress.record(DishNumber(number), win(DishNumber(number)))
+  }
+
+  expect progress.next_unsolved(12) == 3
+  progress.record(3, win(3))
+  expect progress.next_unsolved(3) == 13 and progress.extra_dishes() == [13]
+  progress.record(13, win(13))
+  progress.record(14, begun(14))
+  expect progress.next_unsolved(13) == 14 and progress.extra_dishes() == [13, 14, 15]
+}

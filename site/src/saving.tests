@@ -1,0 +1,47 @@
+import test_tabs { css, wait }
+import ./player { drop, dye_samples, floats_at, open_game, solve_first_dish }
+
+with test_tabs
+
+test "a reload in the middle of a dish keeps the letters, the dye and Undo" {
+  tab = open_game()
+  drop(tab, "gnu", 700, -300)
+  drop(tab, "duo", 500, 500)
+  tab.click("Undo")
+  wait(200ms)
+  before = dye_samples(tab)
+  tab.reload()
+  wait(500ms)
+  expect tab.texts(css(".done")) == ["N", "G"] and dye_samples(tab) == before
+  tab.click("Undo")
+  expect tab.value("Soap word") == "gnu"
+}
+
+test "a win is still there after a reload, and so is the next dish" {
+  tab = open_game()
+  solve_first_dish(tab)
+  tab.reload()
+  wait(500ms)
+  expect tab.texts(css("#recipe li")) == ["gnu", "duo", "bee"]
+  tab.click("Next dish")
+  tab.reload()
+  wait(500ms)
+  expect tab.texts(css("#targets li")) == ["D", "R", "O", "P"]
+  expect tab.texts(css("#score")) == ["0 drops · par 4"]
+}
+
+test "storage that can't be read gives the first dish" {
+  tab = open_game()
+  tab.store(:local, "progress", `{"current": -3}`)
+  tab.reload()
+  wait(300ms)
+  expect tab.is_visible("Dish 1") and floats_at(tab, -109, 93) == "a stray"
+}
+
+test "the game goes on when nothing can be saved" {
+  tab = open_game()
+  tab.set_storage_full(true)
+  solve_first_dish(tab)
+  tab.click("Next dish")
+  expect tab.is_visible("Dish 2")
+}

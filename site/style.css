@@ -43,7 +43,7 @@ h3, .caption {
   gap: 0.8rem clamp(1.5rem, 4vw, 4rem);
 }
 
-.table > header { grid-area: header }
+.table > header { grid-area: header; scroll-margin-top: 2rem }
 .table > header p { margin-top: 0.4rem; color: var(--muted-foreground) }
 .table > .board { grid-area: board }
 .table > .panel { grid-area: panel }

@@ -3,11 +3,12 @@ import ./session
 import ./soap
 import ./views/board { Board }
 import ./views/panel { Panel }
+import ./views/shelf { Shelf }
 
 view Page() {
   <main on.keydown={start_typing(event)}>
     <div class="table">
-      <header>
+      <header id="top">
         <h1>"Soap Words " <em>"in"</em> " Milk"</h1>
         <p>
           "Drop a word in the dish. Only the letters it contains will flee, once for each time they appear."
@@ -16,6 +17,7 @@ view Page() {
       <Board/>
       <Panel/>
     </div>
+    <Shelf/>
   </main>
 }
 

@@ -46,10 +46,10 @@ pub fn floats_at(tab: BrowserTab, x: Int, y: Int) -> Str {
 }
 
 // The dye at each point of a coarse grid.
-pub fn dye_samples(tab: BrowserTab) -> List<TestColor> {
-  width = tab.bounding_box(css("#milk")).width
+pub fn dye_samples(tab: BrowserTab, canvas: Str = "#milk") -> List<TestColor> {
+  width = tab.bounding_box(css(canvas)).width
   List.filled_by(36, i => {
-    tab.color_at(css("#milk"), width * F64(i % 6 + 2) / 9.0, width * F64(i / 6 + 2) / 9.0)
+    tab.color_at(css(canvas), width * F64(i % 6 + 2) / 9.0, width * F64(i / 6 + 2) / 9.0)
   })
 }
 

@@ -22,6 +22,8 @@
 
 .victory { display: grid; gap: 0.6rem }
 
+.victory p { margin: 0 }
+
 .won-word {
   color: var(--gold);
   font: bold 2.9rem / 1 var(--font-heading);

@@ -1,0 +1,72 @@
+import test_tabs { BrowserTab, TestColor, css, wait }
+import ../player { drop, dye_samples, open_game, solve_first_dish }
+
+with test_tabs
+
+fn open_dish(tab: BrowserTab, number: Int) {
+  tab.click(css("#message li:nth-child({number}) button"))
+  wait(500ms)
+}
+
+fn is_close(a: TestColor, b: TestColor) -> Bool {
+  (a.r - b.r).abs() + (a.g - b.g).abs() + (a.b - b.b).abs() < 90
+}
+
+test "a solved dish puts its word and its picture on the shelf" {
+  set_time_limit(120s)
+  tab = open_game()
+  expect tab.count(css("#message li")) == 12 and tab.count(css(".shelf canvas")) == 0
+  solve_first_dish(tab)
+  expect tab.texts(css("#message .word"))[..3] == ["one", "····", "····"]
+  expect tab.texts(css("#message small"))[..2] == ["Dish 1 · 3 drops", "Dish 2"]
+
+  // The two pictures can differ where a sample falls on the edge of a streak.
+  (large, small) = (dye_samples(tab), dye_samples(tab, canvas: ".shelf canvas"))
+  expect List.filled_by(36, i => is_close(large[i], small[i])).count(it => it) >= 30
+  expect small.count(color => not is_close(color, TestColor { r: 252, g: 248, b: 238 })) >= 10
+}
+
+test "a longer win leaves the shelf as it was, and the shelf opens the best one" {
+  set_time_limit(120s)
+  tab = open_game()
+  solve_first_dish(tab)
+  tab.click("Play again")
+  drop(tab, "milk", 0, 0)
+  solve_first_dish(tab)
+  expect tab.texts(css("#message small"))[0] == "Dish 1 · 3 drops"
+  open_dish(tab, 1)
+  expect tab.texts(css("#recipe li")) == ["gnu", "duo", "bee"]
+}
+
+test "a dish that's left half done is as it was, and its word isn't carried to another" {
+  tab = open_game()
+  drop(tab, "gnu", 700, -300)
+  tab.click("Hint")
+  open_dish(tab, 3)
+  expect tab.texts(css("#targets li")) == ["W", "I", "L", "L"] and tab.value("Soap word") == ""
+  expect tab.texts(css("#score")) == ["0 drops · par 5"]
+  open_dish(tab, 1)
+  expect tab.texts(css(".done")) == ["N", "G"]
+}
+
+test "starting one of the extra dishes brings out the next" {
+  tab = open_game()
+  tab.click(css("#extras button"))
+  expect tab.texts(css("#extras small")) == ["Dish 13"]
+  drop(tab, "milk", 0, 0)
+  expect tab.texts(css("#extras small")) == ["Dish 13", "Dish 14"]
+}
+
+test "two tabs don't undo each other's progress" {
+  set_time_limit(120s)
+  (first, second) = (open_game(), open_game())
+  open_dish(second, 2)
+  drop(first, "gnu", 700, -300)
+  drop(second, "milk", 0, 0)
+  drop(first, "duo", 500, 500)
+  drop(first, "bee", -900, 300)
+  drop(second, "milk", 0, 0)
+  expect second.texts(css("#message .word"))[0] == "one"
+  open_dish(first, 2)
+  expect first.has_text(css("#score"), "2 drops")
+}

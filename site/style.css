@@ -2,17 +2,17 @@
 
 @palette { color: #e9b949; gray: cool }
 
+/* The page is always dark, so that the milk stands out. The light colors are for paper. */
 :root {
-  color-scheme: dark;
   --font-heading: Georgia, "Iowan Old Style", "Liberation Serif", serif;
   --font-size: 15px;
   --radius: 10px;
   --gold: #f0c75e;
   --milk: #fcf8ee;
-  --background: #101c2b;
-  --muted-foreground: #a5b4c6;
+  --background: light-dark(#fcf8ee, #101c2b);
+  --muted-foreground: light-dark(#4a586b, #a5b4c6);
   --border: #2e435b;
-  --secondary: #263c56;
+  --secondary: light-dark(#e6e9f5, #1f334b);
 }
 
 body {

@@ -24,18 +24,22 @@ pub fn trace_circle(pen: CanvasRenderingContext2D, center: Vector, size: F64) {
 
 pub fn paint_milk(pen: CanvasRenderingContext2D, marbling: Marbling) {
   pen.save()
-  trace_circle(pen, Vector {}, radius)
   pen.fill_style = dyes.milk
-  pen.fill()
-  pen.clip()
+  pen.fill_rect(-radius, -radius, 2.0 * radius, 2.0 * radius)
   for blot in marbling.blots { paint_blot(pen, blot) }
+
+  // Cutting the circle out afterward is quicker than clipping every blot to it.
+  pen.global_alpha = 1
+  pen.global_composite_operation = :destination_in
+  trace_circle(pen, Vector {}, radius)
+  pen.fill()
   pen.restore()
   paint_meniscus(pen)
 }
 
 fn paint_blot(pen: CanvasRenderingContext2D, blot: Blot) {
   pen.begin_path()
-  for point in blot.outline { pen.line_to(point.x, point.y) }
+  for i, x in blot.outline.xs { pen.line_to(x, blot.outline.ys[i]) }
   pen.fill_style = blot.color
   pen.global_alpha = blot.opacity
   pen.fill()

@@ -6,7 +6,7 @@ import ./currents
 import ./marbling { Marbling }
 import ./timeline
 
-pub const fine_spacing = 9.0
+pub const fine_spacing = 15.0
 
 pub type Scene {
   pub readonly marbling: Marbling,

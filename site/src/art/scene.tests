@@ -1,5 +1,7 @@
 import ../rules/game { Drop }
+import ../rules/recipes
 import ../rules/samples { at, moo, word }
+import ../rules/solver
 import ./dyes
 import ./vector { Vector }
 
@@ -38,4 +40,13 @@ test "the scene ends as the game's picture, whatever was undone on the way" {
   expect played.play(hum())
   play_out(edit scene, played)
   expect scene.marbling == picture(played, fine_spacing)
+}
+
+test "none of the first dye sinks in an ordinary game" {
+  set_time_limit(120s)
+  dish = recipes.pour(each(8, 11))
+  played = game.replay(dish, solver.solve(dish) else panic("the dish wasn't solved"))
+  first = picture(Game(dish), fine_spacing).blots.map(blot => (blot.color, blot.opacity))
+  last = picture(played, fine_spacing)
+  expect last.blots[..first.size].map(blot => (blot.color, blot.opacity)) == first
 }

@@ -25,7 +25,7 @@ pub fn paint_surface(
 ) {
   dish = game.dish_after(scene.moves_shown)
   now = F64(scene.tick) + between
-  move = game.moves.get(scene.moves_shown)
+  move: read Move? = game.moves.get(scene.moves_shown)
   finale = if move is some(playing) {
     finale_progress(playing, now)
   } else {

@@ -135,9 +135,10 @@ fn changes_by_push_count(floater: Floater, soap: Point, dish: Dish) -> List<Int>
   changes
 }
 
-fn after(drop: Drop, take dish: Dish) -> Dish {
-  _ = dish.drop(drop.word, drop.at)
-  dish
+fn after(drop: Drop, dish: Dish) -> Dish {
+  var changed = copy dish
+  _ = changed.drop(drop.word, drop.at)
+  changed
 }
 
 fn total_trouble(dish: Dish) -> Int { dish.floaters.sum(floater => trouble(floater, dish)) }

@@ -10,7 +10,7 @@ import ../saving
 import ../session
 
 // A small picture can do with far fewer points than the dish itself.
-const thumbnail_spacing = 24.0
+const thumbnail_spacing = 40.0
 
 pub view Shelf() {
   <section class="shelf" aria-labelledby="message-title">
@@ -55,13 +55,22 @@ view Saucer(number: DishNumber) {
 
 fn blanks(number: DishNumber) -> Text { "·".repeat(recipes.message.get(number - 1)?.size else 3) }
 
+// A picture takes a while to work out, so it waits until it's scrolled into view.
 view Picture(game: Game) {
+  var has_been_seen = false
+
   <canvas
     class="milk"
     width="320"
     height="320"
     aria-hidden="true"
-    on.mount={await paint(element, game)}
+    on.mount={
+      IntersectionObserver(entries => {
+        if entries.any(entry => entry.is_intersecting) { @has_been_seen = true }
+      }).observe(element)
+      await until @has_been_seen
+      await paint(element, game)
+    }
   ></canvas>
 }
 

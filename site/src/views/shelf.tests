@@ -21,6 +21,8 @@ test "a solved dish puts its word and its picture on the shelf" {
   expect tab.texts(css("#message small"))[..2] == ["Dish 1 · 3 drops", "Dish 2"]
 
   // The two pictures can differ where a sample falls on the edge of a streak.
+  tab.hover(css(".shelf canvas"))
+  wait(300ms)
   (large, small) = (dye_samples(tab), dye_samples(tab, canvas: ".shelf canvas"))
   expect List.filled_by(36, i => is_close(large[i], small[i])).count(it => it) >= 30
   expect small.count(color => not is_close(color, TestColor { r: 252, g: 248, b: 238 })) >= 10

@@ -12,7 +12,7 @@
   --background: light-dark(#fcf8ee, #101c2b);
   --muted-foreground: light-dark(#4a586b, #a5b4c6);
   --border: #2e435b;
-  --secondary: light-dark(#e6e9f5, #1f334b);
+  --secondary: light-dark(#e6e9f5, #1e3149);
 }
 
 body {
@@ -48,9 +48,13 @@ h3, .caption {
 .table > .board { grid-area: board }
 .table > .panel { grid-area: panel }
 
+@media (min-width: 1360px) and (min-height: 820px) {
+  :root { font-size: 115%; --font-size: 17px }
+}
+
 @media (max-width: 820px) {
   main { padding: 0.9rem }
-  h1 { font-size: 1.6rem }
+  h1 { margin: 0; font-size: 1.6rem }
   .table { grid-template: "header" "board" "panel" / minmax(0, 34rem) }
 }
 

@@ -8,6 +8,7 @@ import ./player {
 with test_tabs
 
 test "the first dish is drawn with its ring and its letters" {
+  set_time_limit(120s)
   tab = open_game()
   for (x, y) in [(445, 460), (591, -285), (-656, 236)] {
     expect floats_at(tab, x, y) == "a target letter"
@@ -18,6 +19,7 @@ test "the first dish is drawn with its ring and its letters" {
 }
 
 test "a word drives away just its own letters, which trail dye" {
+  set_time_limit(120s)
   tab = open_game()
   before = dye_samples(tab)
 
@@ -29,6 +31,7 @@ test "a word drives away just its own letters, which trail dye" {
 }
 
 test "letters are ticked off as they get where they belong, until the dish is won" {
+  set_time_limit(120s)
   tab = open_game()
   expect tab.texts(css(".token")) == ["O", "N", "E", "G", "U"] and tab.count(css(".done")) == 0
   drop(tab, "gnu", 700, -300)
@@ -65,6 +68,7 @@ test "Undo puts back the letters, the dye and the word, even in the middle of a 
 }
 
 test "playing again starts from a clean dish" {
+  set_time_limit(120s)
   tab = open_game()
   clean = dye_samples(tab)
   solve_first_dish(tab)

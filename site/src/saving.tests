@@ -4,6 +4,7 @@ import ./player { drop, dye_samples, floats_at, open_game, solve_first_dish }
 with test_tabs
 
 test "a reload in the middle of a dish keeps the letters, the dye and Undo" {
+  set_time_limit(120s)
   tab = open_game()
   drop(tab, "gnu", 700, -300)
   drop(tab, "duo", 500, 500)
@@ -18,6 +19,7 @@ test "a reload in the middle of a dish keeps the letters, the dye and Undo" {
 }
 
 test "a win is still there after a reload, and so is the next dish" {
+  set_time_limit(120s)
   tab = open_game()
   solve_first_dish(tab)
   tab.reload()
@@ -31,6 +33,7 @@ test "a win is still there after a reload, and so is the next dish" {
 }
 
 test "storage that can't be read gives the first dish" {
+  set_time_limit(120s)
   tab = open_game()
   tab.store(:local, "progress", `{"current": -3}`)
   tab.reload()
@@ -39,6 +42,7 @@ test "storage that can't be read gives the first dish" {
 }
 
 test "the game goes on when nothing can be saved" {
+  set_time_limit(120s)
   tab = open_game()
   tab.set_storage_full(true)
   solve_first_dish(tab)

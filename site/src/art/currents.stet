@@ -19,11 +19,11 @@ const drip_gap = 50.0
 data Band { radius: F64, strength: F64 = 0.0 }
 
 const pool_bands = [
-  Band { radius: 135.0, strength: 0.14 },
+  Band { radius: 135.0, strength: 0.22 },
   Band { radius: 85.0 },
-  Band { radius: 95.0, strength: 0.36 },
+  Band { radius: 95.0, strength: 0.55 },
   Band { radius: 60.0 },
-  Band { radius: 80.0, strength: 0.7 },
+  Band { radius: 80.0, strength: 0.9 },
 ]
 
 const trail_bands = [
@@ -46,8 +46,8 @@ pub fn first_dye(dish: Dish, spacing: F64) -> Marbling {
   }
 
   for i, floater in dish.floaters {
-    beside = Vector.of(floater.at) + Vector.at_angle(2.4 * F64(i), 70.0 * scale)
-    flow.twirl(beside, 330.0 * scale, 0.13 * either_way(i))
+    beside = Vector.of(floater.at) + Vector.at_angle(2.4 * F64(i), 60.0 * scale)
+    flow.twirl(beside, 260.0 * scale, 0.22 * either_way(i))
   }
 
   for _ in 0..24 {

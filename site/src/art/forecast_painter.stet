@@ -1,7 +1,7 @@
 // Paints the soap that's being held over the dish, and an arrow for each push that it would give.
 import browser
 import ../rules/dish { Dish, Floater, Trail }
-import ../rules/game { Move }
+import ../rules/game { Drop, Move }
 import ../rules/geometry { Point }
 import ./dyes
 import ./milk_painter { trace_circle }
@@ -75,7 +75,7 @@ fn stroke_in_ink(pen: CanvasRenderingContext2D) {
   }
 }
 
-// The soap is a bubble, with its word on a label.
+// The soap is a bubble.
 pub fn paint_soap(pen: CanvasRenderingContext2D, move: Move) {
   at = Vector.of(move.drop.at)
   film = pen.create_radial_gradient(at.x - 12.0, at.y - 14.0, 4, at.x, at.y, 42)
@@ -88,13 +88,13 @@ pub fn paint_soap(pen: CanvasRenderingContext2D, move: Move) {
   pen.line_width = 6
   pen.stroke_style = ink
   pen.stroke()
-
-  // The label keeps to the inner side of the bubble, and away from the rim.
-  place = Vector { x: at.x, y: at.y + (if at.y < -450.0 { 100.0 } else { -100.0 }) }
-  paint_label(pen, move.drop.word.text, place)
 }
 
-fn paint_label(pen: CanvasRenderingContext2D, word: Str, place: Vector) {
+// The word goes above or below the soap, whichever is on the milk and clearer of letters.
+pub fn paint_label(pen: CanvasRenderingContext2D, drop: Drop, dish: Dish) {
+  sides = [-100.0, 100.0].map(dy => Vector.of(drop.at) + Vector { y: dy })
+  place = sides.max_by(side => clearance(side, dish)) else return
+  word = drop.word.text
   pen.font = "italic bold 58px {serif}"
   pen.text_align = :center
   half_width = pen.measure_text(word).width / 2.0 + 28.0
@@ -108,4 +108,14 @@ fn paint_label(pen: CanvasRenderingContext2D, word: Str, place: Vector) {
   pen.fill()
   pen.fill_style = dyes.milk
   pen.fill_text(word, x, place.y + 16.0)
+}
+
+fn clearance(place: Vector, dish: Dish) -> Int {
+  if place.y.abs() > 900.0 { return -1 }
+
+  point = Point.nearest_to(place.x, place.y)
+  gaps = dish.floaters.map(floater => geometry.squared_distance(point, floater.at))
+
+  // Past a point more room makes no difference, which keeps the label from flitting about.
+  min(gaps.min() else 0, 140 * 140)
 }

@@ -75,7 +75,7 @@ fn paint_ring(pen: CanvasRenderingContext2D, ring: Ring, finale: F64) {
   pen.save()
   pen.global_alpha = 1.0 - finale
   trace_circle(pen, Vector.of(ring.center), F64(ring.radius) + 160.0 * finale)
-  for (width, color) in [(26.0, "rgb(60 40 0 / 0.16)"), (16.0, "#a9781c"), (6.0, "#f6d785")] {
+  for (width, color) in [(21.0, "#4a330a"), (13.0, "#d19e2e"), (5.0, "#fbe7ab")] {
     pen.line_width = width
     pen.stroke_style = color
     pen.stroke()
@@ -107,9 +107,10 @@ fn paint_ripples(pen: CanvasRenderingContext2D, move: Move, now: F64) {
 // tiles, so that nobody has to tell them apart by color.
 fn paint_letter(pen: CanvasRenderingContext2D, letter: u8, dish: Dish) {
   (color, is_stray) = (dyes.color_of(letter, dish), dish.is_stray(letter))
-  trace_outline(pen, is_stray, 9.0)
-  pen.fill_style = "rgb(50 30 20 / 0.28)"
-  pen.fill()
+  trace_outline(pen, is_stray, 4.0)
+  pen.line_width = 15
+  pen.stroke_style = "rgb(40 25 30 / 0.4)"
+  pen.stroke()
 
   trace_outline(pen, is_stray, 0.0)
   pen.fill_style = if is_stray { "white" } else { color }

@@ -58,6 +58,8 @@ fn times(count: Int) -> Text {
   match count {
     1 => ""
     2 => " twice"
+    3 => " three times"
+    4 => " four times"
     else => " {count} times"
   }
 }

@@ -16,7 +16,7 @@ test "what's left to do follows the drops" {
 
 test "a word is described by the floating letters that it has" {
   expect what_it_pushes("kimono", moo()) == "KIMONO pushes K, M and O twice."
-  expect what_it_pushes("voodoo", moo()) == "VOODOO pushes O 4 times."
+  expect what_it_pushes("voodoo", moo()) == "VOODOO pushes O four times."
   expect what_it_pushes("tea", moo()) == "TEA pushes nothing in this dish."
 }
 

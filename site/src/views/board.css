@@ -11,7 +11,7 @@
     0 24px 50px -10px rgb(0 0 0 / 0.65);
 }
 
-canvas {
+canvas, .board::before {
   position: absolute;
   inset: 3%;
   width: 94%;
@@ -19,10 +19,15 @@ canvas {
   border-radius: 50%;
 }
 
-#milk {
-  background: #fcf8ee;
+.board::before {
+  content: "";
+  background: var(--milk);
   box-shadow: 0 0 0 1px rgb(70 80 100 / 0.3);
 }
+
+/* The dye is pale while there are letters to read against it, and comes up in full at the end. */
+#milk { opacity: 0.72; transition: opacity 1.5s }
+#milk.finished { opacity: 1 }
 
 /* A finger can scroll the page from here, except while it has a word to aim. */
 .armed { cursor: crosshair; touch-action: none }

@@ -1,7 +1,7 @@
 // The dish itself. The dye has a canvas of its own, since it's slow to paint and often still.
 import browser
 import ../aiming
-import ../art/forecast_painter { paint_cross, paint_paths, paint_soap }
+import ../art/forecast_painter { paint_cross, paint_label, paint_paths, paint_soap }
 import ../art/milk_painter { paint_milk, start_frame }
 import ../art/surface_painter { paint_surface }
 import ../rules/geometry { Point }
@@ -11,7 +11,7 @@ import ../soap
 
 pub view Board() {
   <div class="board">
-    <canvas id="milk" aria-hidden="true"></canvas>
+    <canvas id="milk" class.finished={session.shows_victory} aria-hidden="true"></canvas>
     <canvas
       id="dish"
       class.armed={soap.word is not none}
@@ -91,7 +91,11 @@ fn animate(canvas: HTMLCanvasElement) {
 fn paint_above_milk(pen: CanvasRenderingContext2D, seconds: F64) {
   _ = fit(pen.canvas)
   start_frame(pen)
-  if aiming.forecast is some(move) { paint_paths(pen, session.seen_dish, move) }
+  if aiming.forecast is some(move) {
+    paint_paths(pen, session.seen_dish, move)
+    paint_label(pen, move.drop, session.seen_dish)
+  }
+
   paint_surface(pen, session.game, session.scene, session.between_ticks, seconds)
   if aiming.forecast is some(move) { paint_soap(pen, move) }
   if soap.hinted_place is some(place) { paint_cross(pen, place) }

@@ -1,4 +1,6 @@
-.goal { display: grid; gap: 0.4rem }
+.goal { display: grid; gap: 0.5rem }
+
+h3 { margin: 0 }
 
 ul {
   display: flex;
@@ -9,7 +11,7 @@ ul {
 }
 
 li { flex: 0 1 2.75rem; min-width: 0 }
-#strays li { flex-basis: 2.15rem }
+#strays li { flex-basis: 2.3rem }
 
 .token {
   position: relative;
@@ -37,16 +39,25 @@ li { flex: 0 1 2.75rem; min-width: 0 }
 
 .tick {
   position: absolute;
-  right: -0.35rem;
-  bottom: -0.35rem;
+  right: -0.4rem;
+  bottom: -0.5rem;
   display: grid;
   place-items: center;
-  width: 1.1rem;
-  height: 1.1rem;
+  width: 0.95rem;
+  height: 0.95rem;
   border-radius: 50%;
   background: var(--gold);
   box-shadow: 0 0 0 2px var(--background);
   color: var(--background);
 }
 
-.tick :global(svg) { width: 0.8rem; height: 0.8rem; stroke-width: 4 }
+.tick :global(svg) { width: 0.7rem; height: 0.7rem; stroke-width: 4 }
+
+/* On a phone the captions go beside the letters, to keep the field near the dish. */
+@media (max-width: 820px) {
+  .goal { grid-template-columns: 4.6rem minmax(0, 1fr); align-items: center }
+  h3 { font-size: 0.68rem }
+  ul { gap: 0.3rem; margin-bottom: 0.2rem }
+  li { flex-basis: 2.3rem }
+  .token { font-size: 1.2rem }
+}

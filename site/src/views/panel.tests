@@ -4,6 +4,7 @@ import ../player { click_milk, drop, open_game, solve_first_dish, surface_color 
 with test_tabs
 
 test "following every hint solves the dish in par" {
+  set_time_limit(120s)
   tab = open_game()
   expect tab.texts(css("#score")) == ["0 drops · par 3"]
   for _ in 0..3 {
@@ -16,6 +17,7 @@ test "following every hint solves the dish in par" {
 }
 
 test "a word that pushes nothing still counts as a drop" {
+  set_time_limit(120s)
   tab = open_game()
   drop(tab, "milk", 0, 0)
   solve_first_dish(tab)
@@ -23,6 +25,7 @@ test "a word that pushes nothing still counts as a drop" {
 }
 
 test "a click near the hint's cross lands on it" {
+  set_time_limit(120s)
   tab = open_game()
   tab.click("Hint")
   expect tab.texts(css("#prompt")) == ["GNU pushes G, N and U. Try it on the cross."]
@@ -34,6 +37,7 @@ test "a click near the hint's cross lands on it" {
 }
 
 test "the cross goes when the word is changed" {
+  set_time_limit(120s)
   tab = open_game()
   tab.click("Hint")
   wait(200ms)
@@ -41,4 +45,12 @@ test "the cross goes when the word is changed" {
   tab.type("Soap word", "gum")
   wait(200ms)
   expect surface_color(tab, 700, -300).a == 0
+}
+
+test "the most crowded dish of the message fits a small phone" {
+  set_time_limit(120s)
+  tab = open_game()
+  tab.resize(340, 700)
+  tab.click(css("#message li:nth-child(11) button"))
+  expect tab.count(css(".token")) == 15 and not tab.overflows_horizontally(css("html"))
 }

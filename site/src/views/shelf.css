@@ -54,6 +54,6 @@ span.milk {
 small { color: var(--muted-foreground) }
 
 @media (max-width: 820px) {
-  ol { grid-template-columns: repeat(3, minmax(0, 1fr)) }
+  ol { grid-template-columns: repeat(3, minmax(0, 1fr)); column-gap: 1.5rem; padding: 0 0.3rem }
   .word { font-size: 1.15rem }
 }

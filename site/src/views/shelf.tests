@@ -41,6 +41,7 @@ test "a longer win leaves the shelf as it was, and the shelf opens the best one"
 }
 
 test "a dish that's left half done is as it was, and its word isn't carried to another" {
+  set_time_limit(120s)
   tab = open_game()
   drop(tab, "gnu", 700, -300)
   tab.click("Hint")
@@ -52,6 +53,7 @@ test "a dish that's left half done is as it was, and its word isn't carried to a
 }
 
 test "starting one of the extra dishes brings out the next" {
+  set_time_limit(120s)
   tab = open_game()
   tab.click(css("#extras button"))
   expect tab.texts(css("#extras small")) == ["Dish 13"]

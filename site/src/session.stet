@@ -24,9 +24,13 @@ live moves_landed = @scene.moves_landed(@game)
 pub live have_letters_landed = @moves_landed == @game.moves.size
 pub live seen_dish = copy @game.dish_after(@moves_landed)
 
-// This is true when the scene is showing a win that the player already knows about.
-var is_looking_back = @game.is_won()
-pub live shows_victory = @is_looking_back or @seen_dish.is_solved()
+// A dish that was won earlier is replayed quickly when it's opened, and slowly on request.
+type Mode = playing | revisiting | watching
+
+var mode = mode_for(@game)
+pub live shows_victory = @mode != :playing or @seen_dish.is_solved()
+
+fn mode_for(opened: Game) -> Mode { if opened.is_won() { :revisiting } else { :playing } }
 
 // Par is the number of drops that following every hint would take. It's none until that's known.
 pub var par: Int? = none
@@ -44,7 +48,7 @@ pub fn open(chosen: DishNumber) {
   @game = saving.kept.game_to_open(chosen)
   @scene = Scene(@game.start)
   @dye_version += 1
-  @is_looking_back = @game.is_won()
+  @mode = mode_for(@game)
   soap.clear()
   saving.set_current(chosen)
 }
@@ -69,10 +73,15 @@ pub fn undo() {
 
 pub fn start_over() {
   @game = Game(@game.start)
-  @is_looking_back = false
+  @mode = :playing
   rewind(0)
   soap.clear()
   saving.record(@number, @game)
+}
+
+pub fn watch_again() {
+  @mode = :watching
+  rewind(0)
 }
 
 fn rewind(moves: Int) {
@@ -84,7 +93,8 @@ pub fn let_time_pass(seconds: F64) {
   if @scene.is_still(@game) { return }
 
   // A scene that has fallen behind the game hurries.
-  speed = min(2 * (@game.moves.size - @scene.moves_shown) - 1, 5)
+  moves_behind = @game.moves.size - @scene.moves_shown
+  speed = if @mode == :watching { 1 } else { min(2 * moves_behind - 1, 5) }
   @between_ticks += seconds * timeline.ticks_a_second * F64(speed)
   while @between_ticks >= 1.0 {
     @scene.step(@game)

@@ -83,6 +83,11 @@ pub fn Progress.next_unsolved(self, after: DishNumber) -> DishNumber {
   number
 }
 
+// The message, once every one of its dishes is solved.
+pub fn Progress.whole_message(self) -> Text? {
+  if @next_unsolved(1) > recipes.message.size { "{recipes.message.join(" ")}." } else { none }
+}
+
 // The dishes after the message that have been started, and then one that hasn't.
 pub fn Progress.extra_dishes(self) -> List<DishNumber> {
   var numbers = Set.of(@best.keys() + @unfinished.keys())

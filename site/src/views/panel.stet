@@ -1,10 +1,10 @@
 // Everything beside the dish.
 import icons { Icon }
 import ../aiming
-import ../rules/tally
 import ../session
 import ./goal { Goal }
-import ./word_box { Spelled, WordBox }
+import ./victory { Victory }
+import ./word_box { WordBox }
 
 pub view Panel() {
   <section class="panel" aria-label="Controls">
@@ -42,25 +42,5 @@ view Tools() {
     >
       <Icon name={icons.lightbulb}/>"Hint"
     </button>
-  </div>
-}
-
-view Victory() {
-  <div class="victory">
-    <h3>"Gathered"</h3>
-    <p class="won-word" role="status">{session.game.start.target.upper_ascii()}</p>
-    <p id="verdict">{tally.verdict(session.game.moves.size, session.par)}</p>
-    <button class="primary" autofocus on.click={session.open_next()}>
-      "Next dish" <Icon name={icons.arrow_right}/>
-    </button>
-    <h3>"The soap you used"</h3>
-    <ol id="recipe">
-      for i, drop in session.game.drops() key i {
-        <li class="soap"><Spelled word={drop.word.text}/></li>
-      }
-    </ol>
-    <div class="tools">
-      <button on.click={session.start_over()}><Icon name={icons.rotate_ccw}/>"Play again"</button>
-    </div>
   </div>
 }

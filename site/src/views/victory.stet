@@ -1,0 +1,61 @@
+// What takes the place of the controls once a dish is solved.
+import icons { Icon }
+import worker
+import ../art/poster
+import ../art/scene
+import ../rules/tally
+import ../saving
+import ../session
+import ./word_box { Spelled }
+
+pub view Victory() {
+  live message = saving.kept.whole_message()
+
+  <div class="victory">
+    <h3>"Gathered"</h3>
+    <p class="won-word">{session.game.start.target.upper_ascii()}</p>
+    <p id="verdict" role="status">{tally.verdict(session.game.moves.size, session.par)}</p>
+    <button class="primary" autofocus aria-describedby="verdict" on.click={session.open_next()}>
+      "Next dish"
+      <Icon name={icons.arrow_right}/>
+    </button>
+    <h3>"The soap you used"</h3>
+    <ol id="recipe">
+      for i, drop in session.game.drops() key i {
+        <li class="soap" aria-current={i == session.scene.moves_shown}>
+          <Spelled word={drop.word.text}/>
+        </li>
+      }
+    </ol>
+    <Keepsakes/>
+    if @message is some(sentence) {
+      <h3>"You found the whole message"</h3>
+      <blockquote>{sentence}</blockquote>
+    }
+  </div>
+}
+
+view Keepsakes() {
+  var has_failed = false
+
+  <div class="keepsakes">
+    <button class="save" on.click={@has_failed = not await save_picture()}>
+      <Icon name={icons.download}/>
+      "Save the picture"
+    </button>
+    <button on.click={session.watch_again()}><Icon name={icons.play}/>"Watch again"</button>
+    <button on.click={session.start_over()}><Icon name={icons.rotate_ccw}/>"Play again"</button>
+  </div>
+  if @has_failed {
+    <p role="alert">"This browser couldn't make the picture."</p>
+  }
+}
+
+// The picture is worked out afresh, since the dish on the screen may still be swirling.
+fn save_picture() -> Bool {
+  game = copy session.game
+  marbling = await worker.run(() => scene.picture(game, scene.fine_spacing)) else return false
+  png = await poster.png_of(game, marbling) else return false
+  Files.download(Files.from_bytes("soap-words-{game.start.target}.png", "image/png", png))
+  true
+}

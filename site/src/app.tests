@@ -86,3 +86,10 @@ test "drops that are made in a hurry all play out, and the win waits for the let
   wait(5s)
   expect tab.is_visible("Gathered") and floats_at(tab, 0, 870) == "a target letter"
 }
+
+test "nothing that's done at random breaks the page" {
+  set_time_limit(180s)
+  tab = open_game()
+  tab.set_frame_rate(2)
+  tab.run_random_steps(60)
+}

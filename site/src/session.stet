@@ -8,6 +8,7 @@ import ./rules/recipes { DishNumber }
 import ./rules/solver
 import ./saving
 import ./soap
+import ./speaker
 
 pub var number = saving.kept.current
 pub var game = saving.kept.game_to_open(@number)
@@ -30,7 +31,9 @@ type Mode = playing | revisiting | watching
 var mode = mode_for(@game)
 pub live shows_victory = @mode != :playing or @seen_dish.is_solved()
 
-fn mode_for(opened: Game) -> Mode { if opened.is_won() { :revisiting } else { :playing } }
+fn mode_for(opened: Game) -> Mode {
+  if opened.is_won() { :revisiting } else { :playing }
+}
 
 // Par is the number of drops that following every hint would take. It's none until that's known.
 pub var par: Int? = none
@@ -60,6 +63,7 @@ pub fn drop_at(at: Point) {
   if not @game.play(Drop { word, at }) { return }
   soap.clear()
   saving.record(@number, @game)
+  speaker.play(@game.moves[@game.moves.size - 1])
 }
 
 // The word goes back in the field, ready to be dropped somewhere better.

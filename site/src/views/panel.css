@@ -7,13 +7,15 @@
 
 .score {
   display: flex;
-  justify-content: space-between;
-  align-items: baseline;
+  align-items: center;
+  gap: 0.6rem;
   padding-top: 0.7rem;
   border-top: 1px solid var(--border);
 }
 
-.score p { color: var(--muted-foreground); font-variant-numeric: tabular-nums }
+.score h2 { margin: 0 auto 0 0 }
+.score button[aria-pressed] { background: none }
+.score p { margin: 0; color: var(--muted-foreground); font-variant-numeric: tabular-nums }
 
 .score strong { color: var(--foreground) }
 

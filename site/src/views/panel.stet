@@ -2,6 +2,7 @@
 import icons { Icon }
 import ../aiming
 import ../session
+import ../speaker
 import ./goal { Goal }
 import ./victory { Victory }
 import ./word_box { WordBox }
@@ -14,6 +15,14 @@ pub view Panel() {
         <strong>{session.game.moves.size.with_noun("drop", "drops")}</strong>
         if session.par is some(par) { " · par {par}" }
       </p>
+      <button
+        class="ghost icon small"
+        aria-label="Sound"
+        aria-pressed={speaker.is_on}
+        on.click={speaker.toggle()}
+      >
+        <Icon name={if speaker.is_on { icons.volume_2 } else { icons.volume_x }}/>
+      </button>
     </div>
     if session.shows_victory {
       <Victory/>

@@ -54,3 +54,11 @@ test "the most crowded dish of the message fits a small phone" {
   tab.click(css("#message li:nth-child(11) button"))
   expect tab.count(css(".token")) == 15 and not tab.overflows_horizontally(css("html"))
 }
+
+test "the sound stays off once it's turned off" {
+  tab = open_game()
+  expect tab.attribute("Sound", "aria-pressed") == "true"
+  tab.click("Sound")
+  tab.reload()
+  expect tab.attribute("Sound", "aria-pressed") == "false"
+}

@@ -8,6 +8,7 @@ import ../rules/geometry { Point }
 import ../rules/tally
 import ../session
 import ../soap
+import ./word_box
 
 pub view Board() {
   <div class="board">
@@ -20,7 +21,7 @@ pub view Board() {
       aria-label="The dish. The arrow keys aim the soap, and Enter drops it."
       on.pointerdown={if event.button == 0 { aiming.press(event.id, point_of(event)) }}
       on.pointermove={aiming.move(event.id, point_of(event))}
-      on.pointerup={aiming.lift(event.id, point_of(event))}
+      on.pointerup={lift(event)}
       on.pointercancel={aiming.cancel(event.id)}
       on.pointerleave={aiming.cancel(event.id)}
       on.keydown={press_key(event)}
@@ -34,6 +35,19 @@ live forecast_in_words = match aiming.forecast {
   none => ""
   some(move) if move.after.is_solved() => "A drop here would solve the dish."
   some(move) => "After a drop here: {tally.what_is_left(move.after)}"
+}
+
+// Someone who clicks the milk with no word is shown where to begin. The second click of a double
+// click doesn't count, since the letters are still moving.
+fn lift(event: PointerEvent) {
+  if soap.word is none and session.have_letters_landed and not session.game.is_won() {
+    word_box.beckon()
+
+    // On a phone the focus would bring up a keyboard over the list of words.
+    if not event.touch { Window.focus("word") }
+  }
+
+  aiming.lift(event.id, point_of(event))
 }
 
 fn press_key(event: KeyEvent) {

@@ -21,6 +21,17 @@
 
 .word-box :global(input::placeholder) { color: #6f7682; font: italic 1.15rem var(--font-heading) }
 
+.beckoning #prompt { color: var(--gold) }
+
+@media (prefers-reduced-motion: no-preference) {
+  .beckoning :global(input) { animation: shake 160ms 3 }
+}
+
+@keyframes shake {
+  25% { translate: -5px }
+  75% { translate: 5px }
+}
+
 #prompt { grid-area: prompt; min-height: 2lh }
 #offer { grid-area: offer }
 .no-words { grid-area: list; color: var(--muted-foreground) }

@@ -35,8 +35,15 @@ live prompt = if soap.word is some(word) {
   "That isn't in the word list."
 }
 
+// The field shakes while this runs.
+pub action beckon() {
+  skip if running
+
+  await sleep(500ms)
+}
+
 pub view WordBox() {
-  <div class="word-box">
+  <div class="word-box" class.beckoning={beckon.running}>
     <p id="prompt" role="status">{@prompt}</p>
     <p id="offer" class="caption">{@offer.heading}</p>
     <Combobox

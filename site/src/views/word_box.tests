@@ -51,3 +51,11 @@ test "a word is used up by its drop, so a double click drops it once" {
   expect tab.has_text(css("#score"), "1 drop") and tab.value("Soap word") == ""
   expect tab.is_visible("Words to try")
 }
+
+test "a click on the milk with no word points to the field" {
+  tab = open_game()
+  click_milk(tab, 0, 0)
+  expect tab.is_focused("Soap word") and tab.count(css(".beckoning")) == 1
+  wait(600ms)
+  expect tab.count(css(".beckoning")) == 0
+}

@@ -1,3 +1,4 @@
+import ./recipes
 import ./samples { at, dish_of, floater, moo, ring, word }
 
 test "only the word's letters are pushed" {
@@ -45,4 +46,29 @@ test "an unfair or untidy dish is refused" {
   for x in [-300, 560, -900] {
     expect Dish.checked("up", ring, up + [floater('k', x, 0)]) is none
   }
+}
+
+// The claims would let a letter sit out its pushes, so this is what shows that it really flees.
+test "a pushed letter with room to move does move" (number: u8, choice: u16, x: i8, y: i8) {
+  before = recipes.pour(recipes.DishNumber(Int(number) + 1))
+  (chosen, soap) = (word(words.all[Int(choice) % words.all.size]), at(Int(x) * 5, Int(y) * 5))
+  var after = copy before
+  _ = after.drop(chosen, soap)
+  for i, start in before.floaters {
+    if not chosen.text.bytes.has(start.letter)
+        or geometry.distance(start.at, geometry.middle) > 780.0 {
+      continue
+    }
+
+    expect geometry.distance(after.floaters[i].at, soap) > geometry.distance(start.at, soap)
+  }
+}
+
+// The claims about winning take their idea of the inside from Ring.holds.
+test "the inside of the ring is measured from its own center" {
+  aside = Ring { center: at(100, -200), radius: 300 }
+  expect aside.holds(at(100, -200)) and aside.holds(at(399, -200)) and aside.holds(at(100, -499))
+  expect not aside.holds(at(401, -200))
+    and not aside.holds(at(320, 20))
+    and not aside.holds(at(-100, 200))
 }

@@ -29,6 +29,8 @@ pub fn Game.drops(self) -> List<Drop> { @moves.map(move => move.drop) }
 
 // The move that a drop would make, without making it.
 pub fn Game.try_out(self, drop: Drop) -> Move? {
+  claim if result is some(move) { move.drop == drop and follows(@dish(), move) }
+
   if @is_won() or not drop.at.is_on_milk() { return none }
 
   var after = copy @dish()
@@ -36,11 +38,22 @@ pub fn Game.try_out(self, drop: Drop) -> Move? {
   Move { drop, trails, after }
 }
 
+// The move is its word's doing: each letter has one push for each appearance, and the rest stay put.
+spec fn follows(before: Dish, move: Move) -> Bool {
+  move.trails.size == before.floaters.size
+    and move.after.floaters.size == before.floaters.size
+    and every i, floater in before.floaters {
+      pushes = move.drop.word.text.bytes.count(letter => letter == floater.letter)
+      move.trails[i].stops.size == pushes and (pushes > 0 or move.after.floaters[i] == floater)
+    }
+}
+
 // Returns false, and changes nothing, if the soap misses the milk or the dish is already solved.
 pub fn Game.play(edit self, drop: Drop) -> Bool {
   claim result == (drop.at.is_on_milk() and not old @is_won())
   claim if result { @drops() == old @drops() + [drop] } else { identical(self, old self) }
 
+  claim if result { follows(old @dish(), @moves[@moves.size - 1]) }
   // The forecast is never wrong.
   claim if result { @moves.last() == old @try_out(drop) }
 

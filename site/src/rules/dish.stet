@@ -53,13 +53,7 @@ fn are_all_apart(floaters: [Floater]) -> Bool {
   }
 
   for i, a in floaters {
-    invariant every k in 0..i {
-      every j, b in floaters { k == j or are_apart(floaters[k].at, b.at) }
-    }
-
     for j, b in floaters {
-      invariant every k in 0..j { i == k or are_apart(a.at, floaters[k].at) }
-
       if i != j and not are_apart(a.at, b.at) { return false }
     }
   }
@@ -106,7 +100,6 @@ pub fn Dish.drop(edit self, word: Word, soap: Point) -> List<Trail> {
   spec start = @floaters
   var trails = List<Trail>()
   for i in 0..@floaters.size {
-    invariant @target == old @target and @ring == old @ring
     invariant @floaters.size == start.size and trails.size == i
     invariant every k in i..start.size { @floaters[k] == start[k] }
     invariant every k in 0..i {

@@ -36,8 +36,8 @@ These are **proved**, in site/src/rules:
   and it's proved that no dish gets past the check or stops meeting it.
 - No letter comes to rest outside the dish, on another letter or across the ring's line.
 - A solved dish takes no more drops, and a drop makes the very move that was forecast for it.
-- Saved drops count as a win only if they win when they're played again. Recording a game never
-  changes another dish's best win, and an unfinished game changes none.
+- Recording a game never changes another dish's best win, and an unfinished game changes none. A
+  saved win is checked each time it's read, by playing its drops again, which is only tested.
 
 These are **only tested**:
 

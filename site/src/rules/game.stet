@@ -38,7 +38,8 @@ pub fn Game.try_out(self, drop: Drop) -> Move? {
   Move { drop, trails, after }
 }
 
-// The move is its word's doing: each letter has one push for each appearance, and the rest stay put.
+// The move is its word's doing: each letter has one push for each appearance, and the rest stay
+// put.
 spec fn follows(before: Dish, move: Move) -> Bool {
   move.trails.size == before.floaters.size
     and move.after.floaters.size == before.floaters.size
@@ -54,6 +55,7 @@ pub fn Game.play(edit self, drop: Drop) -> Bool {
   claim if result { @drops() == old @drops() + [drop] } else { identical(self, old self) }
 
   claim if result { follows(old @dish(), @moves[@moves.size - 1]) }
+
   // The forecast is never wrong.
   claim if result { @moves.last() == old @try_out(drop) }
 

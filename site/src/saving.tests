@@ -1,5 +1,6 @@
 import test_tabs { css, wait }
 import ./player { drop, dye_samples, floats_at, open_game, solve_first_dish }
+import ./rules/old_saves { old_save }
 
 with test_tabs
 
@@ -30,6 +31,23 @@ test "a win is still there after a reload, and so is the next dish" {
   wait(500ms)
   expect tab.texts(css("#targets li")) == ["D", "R", "O", "P"]
   expect tab.texts(css("#score")) == ["0 drops · par 4"]
+}
+
+// The rules' own tests run as native code, and the page works out its pushes in JavaScript.
+test "the page still shows every win in an old save" {
+  set_time_limit(120s)
+  tab = open_game()
+  tab.store(:local, "progress", old_save.utf8_lossy())
+  tab.reload()
+  wait(300ms)
+  expect tab.texts(css("#message .word")).join(" ")
+    == "one drop will send every little color swirling across this sleeping moon"
+  expect tab.texts(css("#extras small")) == [
+    "Dish 13 · 6 drops", "Dish 14 · 9 drops", "Dish 15 · 8 drops", "Dish 16 · 6 drops",
+    "Dish 17 · 9 drops", "Dish 18 · 8 drops", "Dish 19 · 7 drops", "Dish 20 · 5 drops",
+    "Dish 21", "Dish 22",
+  ]
+  expect tab.is_visible(css("h2", text: "Dish 21")) and tab.has_text(css("#score"), "2 drops")
 }
 
 test "storage that can't be read gives the first dish" {

@@ -1,0 +1,66 @@
+// A saved game is only its drops. It's lost if one of its words leaves the list, if its dish is
+// poured differently, or if a push ends somewhere else. When a test here fails, that has happened
+// to people's wins, so undo the change. Don't update the test.
+import codec
+import json
+import sha256
+import ./game { Drop, Game }
+import ./progress { Progress }
+import ./recipes { DishNumber }
+import ./samples { at, word }
+import ./words
+
+// What the first release saved for someone who had won 20 dishes and begun the next.
+pub const old_save: [u8] = embed "saved_progress.json"
+
+fn fingerprint(text: Str) -> Text { codec.hex(sha256.sha256(text)[..8]) }
+
+fn layout(played: Game) -> Text {
+  played.dish().floaters.map(it => "{Char(it.letter)} {it.at.x} {it.at.y}").join(", ")
+}
+
+test "every win in an old save is still a win, with its last drop" {
+  kept = json.decode<Progress>(old_save.utf8_lossy())
+  expect kept.best.size == 20 and kept.next_unsolved(1) == 21
+  for number, drops in kept.best { expect kept.best_game(number)?.moves.size == drops.size }
+  expect kept.best_game(3)?.drops().map(drop => drop.word.text)
+    == ["axis", "wow", "all", "lax", "eel"]
+}
+
+test "an attempt in an old save goes on from where it was" {
+  kept = json.decode<Progress>(old_save.utf8_lossy())
+  played = kept.game_to_open(kept.current)
+  expect played.moves.size == 2 and fingerprint(layout(played)) == "887c16e396d27aef"
+}
+
+test "the list still has every word that someone may have dropped" {
+  expect (words.all.size, fingerprint(words.all.join(" "))) == (4146, "ee3e224d72b9f838")
+}
+
+test "each dish still has its target, its ring and its letters" {
+  var seen = ""
+  for number in List.filled_by(200, i => i + 1) + [1000, 65_536, 4_294_967_297] {
+    dish = recipes.pour(DishNumber(number))
+    ring = dish.ring
+    seen += "{dish.target} {ring.center.x} {ring.center.y} {ring.radius} {layout(Game(dish))}\n"
+  }
+
+  expect fingerprint(seen) == "ea74dd06eb004c56"
+}
+
+// Each place is used for eight drops running, which crowds the letters against the far rim.
+test "pushes still end where they did, in the open and in a crowd" {
+  var seen = ""
+  for number in 1..=30 {
+    var played = Game(recipes.pour(number))
+    for i in 0..64 {
+      turn = number * 8 + i / 8
+      soap = at(turn * 389 % 1400 - 700, turn * 617 % 1400 - 700)
+      text = words.all[(number * 64 + i) * 211 % words.all.size]
+      expect played.play(Drop { word: word(text), at: soap })
+      seen += "{layout(played)}\n"
+    }
+  }
+
+  expect fingerprint(seen) == "89734209ef97ff8a"
+}

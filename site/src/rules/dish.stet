@@ -1,6 +1,7 @@
 // A dish of floating letters, what a drop does to it, and when it's solved.
 import ./geometry { Point, Ring, are_apart, is_open_milk, squared_distance }
 import ./push
+import ./shapes { is_wholly_inside, is_wholly_outside }
 import ./words { Letter, Word, appearances }
 
 pub data Floater { letter: Letter, at: Point }
@@ -22,6 +23,31 @@ pub type Dish {
   claim every i, a in @floaters {
     every j, b in @floaters { i == j or are_apart(a.at, b.at) }
   }
+
+// The same, for every spot that a letter covers, and in words that the code doesn't use.
+pub proof fn letters_lie_clear(dish: Dish) {
+  claim every floater in dish.floaters {
+    shapes.is_in_dish(floater.at)
+      and (is_wholly_inside(floater.at, dish.ring) or is_wholly_outside(floater.at, dish.ring))
+  }
+
+  claim every i, a in dish.floaters {
+    every j, b in dish.floaters { i == j or not shapes.overlap(a.at, b.at) }
+  }
+
+  prove every floater in dish.floaters {
+    shapes.is_in_dish(floater.at)
+      and (is_wholly_inside(floater.at, dish.ring) or is_wholly_outside(floater.at, dish.ring))
+  } by {
+    shapes.open_milk_is_clear(floater.at, dish.ring)
+  }
+
+  prove every i, a in dish.floaters {
+    every j, b in dish.floaters { i == j or not shapes.overlap(a.at, b.at) }
+  } by {
+    if i != j { shapes.apart_is_clear(a.at, b.at) }
+  }
+}
 
 fn is_fair(letter: Letter, target: Str) -> Bool {
   appearances(target, letter) > 0 or words.can_be_cleared(letter, target)
@@ -80,6 +106,29 @@ pub fn Dish.is_solved(self) -> Bool {
     == every floater in @floaters { @ring.holds(floater.at) != @is_stray(floater.letter) }
 
   @floaters.all(floater => @ring.holds(floater.at) != @is_stray(floater.letter))
+}
+
+// A win is what the player sees, whatever Ring.holds and is_stray say.
+pub proof fn a_win_is_plain_to_see(dish: Dish) {
+  claim dish.is_solved() == every floater in dish.floaters {
+    if dish.target.bytes.has(floater.letter) {
+      is_wholly_inside(floater.at, dish.ring)
+    } else {
+      is_wholly_outside(floater.at, dish.ring)
+    }
+  }
+
+  claim every letter in dish.target.bytes {
+    dish.floaters.count(floater => floater.letter == letter)
+      == dish.target.bytes.count(other => other == letter)
+  }
+
+  prove every floater in dish.floaters {
+    is_wholly_inside(floater.at, dish.ring) == dish.ring.holds(floater.at)
+      and is_wholly_outside(floater.at, dish.ring) != dish.ring.holds(floater.at)
+  } by {
+    shapes.open_milk_is_clear(floater.at, dish.ring)
+  }
 }
 
 // Drops a word on the milk, and returns a trail for each floater.

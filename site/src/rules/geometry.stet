@@ -1,4 +1,6 @@
 // Places in the dish. They're whole numbers, so every browser agrees on who is in the ring.
+// The claims here write their numbers out, so that a slip in a constant can't change them too.
+import ./shapes { squared_gap }
 
 pub const dish_radius = 1000
 pub const letter_radius = 62
@@ -19,12 +21,16 @@ pub fn Point.nearest_to(x: F64, y: F64) -> Point {
 }
 
 pub fn squared_distance(a: Point, b: Point) -> Int {
+  claim result == squared_gap(a, b)
+
   (a.x - b.x) * (a.x - b.x) + (a.y - b.y) * (a.y - b.y)
 }
 
 pub fn distance(a: Point, b: Point) -> F64 { F64(squared_distance(a, b)).sqrt() }
 
 pub fn Point.is_on_milk(self) -> Bool {
+  claim result == (@x * @x + @y * @y <= 1000 * 1000)
+
   squared_distance(self, middle) <= dish_radius * dish_radius
 }
 
@@ -43,6 +49,8 @@ pub type RingRadius = Int where 200 <= it <= 500
 pub data Ring { center: Point, radius: RingRadius }
 
 pub fn Ring.holds(self, point: Point) -> Bool {
+  claim result == (squared_gap(@center, point) < @radius * @radius)
+
   squared_distance(point, @center) < @radius * @radius
 }
 
@@ -55,10 +63,17 @@ pub fn Ring.cuts(self, point: Point) -> Bool {
 
 // Whether a letter may rest here, if no other is in the way.
 pub fn is_open_milk(point: Point, ring: Ring) -> Bool {
+  spec gap = squared_gap(ring.center, point)
+  spec is_off_the_line =
+    gap <= (ring.radius - 62) * (ring.radius - 62) or gap >= (ring.radius + 62) * (ring.radius + 62)
+  claim result == (point.x * point.x + point.y * point.y <= 850 * 850 and is_off_the_line)
+
   squared_distance(point, middle) <= float_limit * float_limit and not ring.cuts(point)
 }
 
 // Whether letters at these two points would be clear of each other.
 pub fn are_apart(a: Point, b: Point) -> Bool {
+  claim result == (squared_gap(a, b) >= 124 * 124)
+
   squared_distance(a, b) >= 4 * letter_radius * letter_radius
 }

@@ -17,7 +17,17 @@ pub data Point { x: Coordinate, y: Coordinate }
 pub const middle = Point { x: 0, y: 0 }
 
 pub fn Point.nearest_to(x: F64, y: F64) -> Point {
+  claim if x.abs() <= 1999.0 { (F64(result.x) - x).abs() <= 0.51 }
+  claim if y.abs() <= 1999.0 { (F64(result.y) - y).abs() <= 0.51 }
+
   Point { x: x.round().to_int_clamped(-2000, 2000), y: y.round().to_int_clamped(-2000, 2000) }
+}
+
+pub fn Point.moved_by(self, dx: F64, dy: F64) -> Point {
+  claim if @x.abs() <= 1500 and dx.abs() <= 450.0 { (F64(result.x - @x) - dx).abs() <= 0.52 }
+  claim if @y.abs() <= 1500 and dy.abs() <= 450.0 { (F64(result.y - @y) - dy).abs() <= 0.52 }
+
+  Point.nearest_to(F64(@x) + dx, F64(@y) + dy)
 }
 
 pub fn squared_distance(a: Point, b: Point) -> Int {
@@ -26,7 +36,12 @@ pub fn squared_distance(a: Point, b: Point) -> Int {
   (a.x - b.x) * (a.x - b.x) + (a.y - b.y) * (a.y - b.y)
 }
 
-pub fn distance(a: Point, b: Point) -> F64 { F64(squared_distance(a, b)).sqrt() }
+pub fn distance(a: Point, b: Point) -> F64 {
+  claim 0.0 <= result <= 6000.0 and (a == b or result >= 1.0)
+  claim (result * result - F64(squared_distance(a, b))).abs() <= 1e-6
+
+  F64(squared_distance(a, b)).sqrt()
+}
 
 pub fn Point.is_on_milk(self) -> Bool {
   claim result == (@x * @x + @y * @y <= 1000 * 1000)
@@ -36,6 +51,8 @@ pub fn Point.is_on_milk(self) -> Bool {
 
 // The point itself if it's within `limit` of the middle, and otherwise the nearest one that is.
 pub fn Point.kept_within(self, limit: Int) -> Point {
+  claim if limit == 850 and squared_gap(self, middle) < 850 * 850 { result == self }
+
   reach = distance(self, middle)
   if reach <= F64(limit) { return self }
 

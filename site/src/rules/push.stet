@@ -1,24 +1,68 @@
 // Where one push takes a letter.
 import math { tau }
 import ./geometry { Point, Ring, are_apart, distance, is_open_milk, squared_distance }
+import ./rounding { is_about, is_unit }
+import ./shapes { squared_gap }
 
 // How far a push carries a letter that's this far from the soap. It's never less than a letter's
 // radius, so that even the weakest push can get a letter across the ring's line.
-pub fn stride(gap: F64) -> F64 { 70.0 + 330.0 / (1.0 + gap * gap / 250_000.0) }
+pub fn stride(gap: F64) -> F64 {
+  claim if 0.0 <= gap <= 6000.0 { 72.0 <= result <= 400.0 }
+
+  70.0 + 330.0 / (1.0 + gap * gap / 250_000.0)
+}
+
+pub proof fn a_near_letter_goes_further(near: F64, far: F64) {
+  require 0.0 <= near, near + 1.0 <= far, far <= 2000.0
+  claim stride(near) > stride(far)
+}
+
+// The way that leads straight away from the soap, as a step of one unit.
+fn way_out(from: Point, soap: Point) -> (F64, F64) {
+  claim is_unit(result.0, result.1)
+  claim (result.0 * distance(from, soap) - F64(from.x - soap.x)).abs() <= 1e-9
+  claim (result.1 * distance(from, soap) - F64(from.y - soap.y)).abs() <= 1e-9
+  claim if from.x > soap.x { result.0 >= 0.0 } else if from.x < soap.x { result.0 <= 0.0 }
+  claim if from.y > soap.y { result.1 >= 0.0 } else if from.y < soap.y { result.1 <= 0.0 }
+
+  // A letter that's right under the soap has no way that leads away, and goes up.
+  if from == soap { return (0.0, -1.0) }
+  (x, y, gap) = (F64(from.x - soap.x), F64(from.y - soap.y), distance(from, soap))
+  prove (gap * gap - (x * x + y * y)).abs() <= 2e-6
+  proof rounding.scales_to_a_unit(x, y, gap)
+  (x / gap, y / gap)
+}
+
+// Where a letter would land if nothing at all were in its way.
+fn carried(from: Point, soap: Point) -> Point {
+  spec full = stride(distance(from, soap))
+  spec way = way_out(from, soap)
+
+  // It goes one stride straight away from the soap, give or take the rounding to whole numbers.
+  claim if from.is_on_milk() { (F64(result.x - from.x) - way.0 * full).abs() <= 0.52 }
+  claim if from.is_on_milk() { (F64(result.y - from.y) - way.1 * full).abs() <= 0.52 }
+  claim if from.is_on_milk() { is_about(squared_gap(from, result), full) }
+
+  // So a push is never too small to see or a leap across the dish, and it always leads away.
+  claim if from.is_on_milk() { 70 * 70 <= squared_gap(from, result) <= 402 * 402 }
+  claim if from.is_on_milk() { squared_gap(result, soap) > squared_gap(from, soap) }
+
+  (dx, dy) = way_out(from, soap)
+  length = stride(distance(from, soap))
+  to = from.moved_by(dx * length, dy * length)
+  proof if from.is_on_milk() {
+    prove from.x.abs() <= 1000 and from.y.abs() <= 1000
+    prove (dx * length).abs() <= 405.0 and (dy * length).abs() <= 405.0
+    rounding.keeps_a_step(dx, dy, length, to.x - from.x, to.y - from.y)
+    rounding.leads_away(from, to, soap)
+  }
+
+  to
+}
 
 // Where a letter would land if nothing but the rim were in its way.
 pub fn straight_away(from: Point, soap: Point) -> Point {
-  gap = distance(from, soap)
-
-  // A letter that's right under the soap has no way that leads away, and goes up.
-  (dx, dy) = if from == soap {
-    (0.0, -1.0)
-  } else {
-    (F64(from.x - soap.x) / gap, F64(from.y - soap.y) / gap)
-  }
-
-  landing = Point.nearest_to(F64(from.x) + dx * stride(gap), F64(from.y) + dy * stride(gap))
-  landing.kept_within(geometry.float_limit)
+  carried(from, soap).kept_within(geometry.float_limit)
 }
 
 // Small steps to the side of a landing place that's taken, with the shortest first.
@@ -49,7 +93,7 @@ pub fn landing(from: Point, soap: Point, ring: Ring, others: [Point]) -> Point {
   if is_free(ideal, ring, others) and is_farther(ideal, from, soap) { return ideal }
 
   for (dx, dy) in sidesteps {
-    beside = Point.nearest_to(F64(ideal.x) + dx, F64(ideal.y) + dy)
+    beside = ideal.moved_by(dx, dy)
     if is_free(beside, ring, others) and is_farther(beside, from, soap) { return beside }
   }
 

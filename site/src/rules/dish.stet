@@ -146,6 +146,13 @@ pub fn Dish.drop(edit self, word: Word, soap: Point) -> List<Trail> {
     word.text.bytes.has(before.letter) or @floaters[i] == before
   }
 
+  // No letter sits out a push that it has room for.
+  claim every i, before in old @floaters {
+    goes_by_pushes(before.at, result[i].stops, soap, @ring, in_the_way(i, old @floaters, @floaters))
+  }
+
+  claim was_dropped(old self, word, soap, result, self)
+
   spec start = @floaters
   var trails = List<Trail>()
   for i in 0..@floaters.size {
@@ -155,10 +162,39 @@ pub fn Dish.drop(edit self, word: Word, soap: Point) -> List<Trail> {
       was_pushed(start[k], @floaters[k], trails[k], appearances(word.text, start[k].letter), soap)
     }
 
+    invariant every k in 0..i {
+      goes_by_pushes(start[k].at, trails[k].stops, soap, @ring, in_the_way(k, start, @floaters))
+    }
+
+    spec earlier = @floaters
     trails.push(@drive(i, appearances(word.text, @floaters[i].letter), soap))
+    prove in_the_way(i, earlier, earlier) == in_the_way(i, start, @floaters)
+    prove every k in 0..i {
+      in_the_way(k, start, earlier) == in_the_way(k, start, @floaters)
+    }
   }
 
   trails
+}
+
+// All that `drop` claims, for the claims of a game.
+pub spec fn was_dropped(
+  before: Dish,
+  word: Word,
+  soap: Point,
+  trails: [Trail],
+  after: Dish,
+) -> Bool {
+  after.target == before.target
+    and after.ring == before.ring
+    and after.floaters.size == before.floaters.size
+    and trails.size == before.floaters.size
+    and every i, floater in before.floaters {
+      pushes = word.text.bytes.count(letter => letter == floater.letter)
+      others = in_the_way(i, before.floaters, after.floaters)
+      was_pushed(floater, after.floaters[i], trails[i], pushes, soap)
+        and goes_by_pushes(floater.at, trails[i].stops, soap, before.ring, others)
+    }
 }
 
 // The trail has a stop for each push and ends where the letter is now, and no push has brought the
@@ -182,18 +218,45 @@ spec fn flees(start: Point, stops: [Point], soap: Point) -> Bool {
   }
 }
 
+spec fn goes_by_pushes(
+  start: Point,
+  stops: [Point],
+  soap: Point,
+  ring: Ring,
+  others: [Point],
+) -> Bool {
+  every k, stop in stops {
+    push.is_a_push(if k == 0 { start } else { stops[k - 1] }, stop, soap, ring, others)
+  }
+}
+
+// The letters move in turn, so each finds those before it in their new places.
+spec fn in_the_way(index: Int, before: [Floater], after: [Floater]) -> [Point] {
+  require 0 <= index < before.size, after.size == before.size
+
+  (after[..index] + before[index + 1..]).map(floater => floater.at)
+}
+
 fn Dish.drive(edit self, index: Int, pushes: Int, soap: Point) -> Trail {
   require 0 <= index < @floaters.size, pushes >= 0
   claim @target == old @target and @ring == old @ring and @floaters.size == old @floaters.size
   claim every i, before in old @floaters { i == index or @floaters[i] == before }
   claim was_pushed(old @floaters[index], @floaters[index], result, pushes, soap)
+  claim goes_by_pushes(
+    old @floaters[index].at,
+    result.stops,
+    soap,
+    @ring,
+    in_the_way(index, old @floaters, old @floaters),
+  )
 
   var others = @floaters.map(floater => floater.at)
   start = others.remove(index)
+  prove others == in_the_way(index, @floaters, @floaters)
   var at = start, stops = List<Point>()
   for done in 0..pushes {
     invariant stops.size == done and at == (stops.last() else start) and flees(start, stops, soap)
-    invariant push.is_free(at, @ring, others)
+    invariant push.is_free(at, @ring, others) and goes_by_pushes(start, stops, soap, @ring, others)
 
     at = push.landing(at, soap, @ring, others)
     stops.push(at)

@@ -48,7 +48,7 @@ test "an unfair or untidy dish is refused" {
   }
 }
 
-// The claims would let a letter sit out its pushes, so this is what shows that it really flees.
+// The claims let a letter stay put if it's hemmed in. This shows that in a new dish it isn't.
 test "a pushed letter with room to move does move" (number: u8, choice: u16, x: i8, y: i8) {
   before = recipes.pour(recipes.DishNumber(Int(number) + 1))
   (chosen, soap) = (word(words.all[Int(choice) % words.all.size]), at(Int(x) * 5, Int(y) * 5))
@@ -64,7 +64,6 @@ test "a pushed letter with room to move does move" (number: u8, choice: u16, x: 
   }
 }
 
-// The claims about winning take their idea of the inside from Ring.holds.
 test "the inside of the ring is measured from its own center" {
   aside = Ring { center: at(100, -200), radius: 300 }
   expect aside.holds(at(100, -200)) and aside.holds(at(399, -200)) and aside.holds(at(100, -499))

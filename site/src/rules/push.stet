@@ -82,6 +82,8 @@ pub fn is_farther(point: Point, than: Point, soap: Point) -> Bool {
 // A letter goes straight away from the soap, or else to the nearest free place beside that. It
 // never shoves another, since only the word's letters may move. So one that's hemmed in stays put.
 pub fn landing(from: Point, soap: Point, ring: Ring, others: [Point]) -> Point {
+  claim is_a_push(from, result, soap, ring, others)
+
   spec straight = straight_away(from, soap)
   claim if is_free(straight, ring, others) and is_farther(straight, from, soap) {
     result == straight
@@ -98,4 +100,26 @@ pub fn landing(from: Point, soap: Point, ring: Ring, others: [Point]) -> Point {
   }
 
   from
+}
+
+// One push, as the claims about a drop know it. With room to go, the letter goes its whole stride.
+// It stays put only if the rim, the ring's line or other letters rule out every place that it
+// tries.
+pub spec fn is_a_push(from: Point, to: Point, soap: Point, ring: Ring, others: [Point]) -> Bool {
+  (open, straight) = (carried(from, soap), straight_away(from, soap))
+  has_room = squared_gap(open, geometry.middle) < 850 * 850 and is_vacant(open, ring, others)
+  is_hemmed_in = not is_a_way_out(straight, from, soap, ring, others) and every step in sidesteps {
+    not is_a_way_out(straight.moved_by(step.0, step.1), from, soap, ring, others)
+  }
+
+  (if has_room and from.is_on_milk() { to == open })
+    and if is_hemmed_in { to == from } else { is_a_way_out(to, from, soap, ring, others) }
+}
+
+spec fn is_a_way_out(place: Point, from: Point, soap: Point, ring: Ring, others: [Point]) -> Bool {
+  is_vacant(place, ring, others) and squared_gap(place, soap) > squared_gap(from, soap)
+}
+
+spec fn is_vacant(place: Point, ring: Ring, others: [Point]) -> Bool {
+  is_open_milk(place, ring) and every other in others { are_apart(place, other) }
 }

@@ -1,5 +1,5 @@
 // One attempt at a dish, which remembers every drop so that it can be undone or shown again.
-import ./dish { Dish, Trail }
+import ./dish { Dish, Trail, was_dropped }
 import ./geometry { Point }
 import ./words { Word }
 
@@ -11,6 +11,10 @@ pub data Move { drop: Drop, trails: List<Trail>, after: Dish }
 pub type Game { pub readonly start: Dish, pub readonly moves: List<Move> }
   // A solved dish is left alone, so only the last move can be a winning one.
   claim every i in 1..@moves.size { not @moves[i - 1].after.is_solved() }
+  // Each move is what its drop did to the dish that the one before it left.
+  claim every i, move in @moves {
+    follows(if i == 0 { @start } else { @moves[i - 1].after }, move)
+  }
 
 pub fn Game.new(take start: Dish) -> Game { Game { start, moves: [] } }
 
@@ -21,7 +25,11 @@ pub fn Game.dish_after(self, count: Int) -> read Dish {
   if count == 0 { @start } else { @moves[count - 1].after }
 }
 
-pub fn Game.dish(self) -> read Dish { @dish_after(@moves.size) }
+pub fn Game.dish(self) -> read Dish {
+  claim result == if @moves.last() is some(move) { move.after } else { @start }
+
+  @dish_after(@moves.size)
+}
 
 pub fn Game.is_won(self) -> Bool { @dish().is_solved() }
 
@@ -29,6 +37,7 @@ pub fn Game.drops(self) -> List<Drop> { @moves.map(move => move.drop) }
 
 // The move that a drop would make, without making it.
 pub fn Game.try_out(self, drop: Drop) -> Move? {
+  claim (result is not none) == (drop.at.is_on_milk() and not @is_won())
   claim if result is some(move) { move.drop == drop and follows(@dish(), move) }
 
   if @is_won() or not drop.at.is_on_milk() { return none }
@@ -38,15 +47,11 @@ pub fn Game.try_out(self, drop: Drop) -> Move? {
   Move { drop, trails, after }
 }
 
-// The move is its word's doing: each letter has one push for each appearance, and the rest stay
-// put.
+// The move is its word's doing: each letter has one push for each appearance, away from the place
+// of the drop, and the rest stay put.
 spec fn follows(before: Dish, move: Move) -> Bool {
-  move.trails.size == before.floaters.size
-    and move.after.floaters.size == before.floaters.size
-    and every i, floater in before.floaters {
-      pushes = move.drop.word.text.bytes.count(letter => letter == floater.letter)
-      move.trails[i].stops.size == pushes and (pushes > 0 or move.after.floaters[i] == floater)
-    }
+  move.drop.at.is_on_milk()
+    and was_dropped(before, move.drop.word, move.drop.at, move.trails, move.after)
 }
 
 // Returns false, and changes nothing, if the soap misses the milk or the dish is already solved.
@@ -54,6 +59,7 @@ pub fn Game.play(edit self, drop: Drop) -> Bool {
   claim result == (drop.at.is_on_milk() and not old @is_won())
   claim if result { @drops() == old @drops() + [drop] } else { identical(self, old self) }
 
+  claim @start == old @start and @moves[..old @moves.size] == old @moves
   claim if result { follows(old @dish(), @moves[@moves.size - 1]) }
 
   // The forecast is never wrong.
@@ -64,12 +70,26 @@ pub fn Game.play(edit self, drop: Drop) -> Bool {
 }
 
 // Takes back the last drop, and returns it.
-pub fn Game.undo(edit self) -> Drop? { @moves.pop()?.drop }
+pub fn Game.undo(edit self) -> Drop? {
+  claim result == old @drops().last()
+  claim @start == old @start and @moves == (old @moves)[..max((old @moves).size - 1, 0)]
+
+  @moves.pop()?.drop
+}
 
 // The game that these drops make. It stops at the first one that can't be played.
 pub fn replay(start: Dish, drops: [Drop]) -> Game {
+  claim result.start == start
+    and result.moves.size <= drops.size
+    and result.drops() == drops[..result.moves.size]
+  claim if drops.get(result.moves.size) is some(next) {
+    result.is_won() or not next.at.is_on_milk()
+  }
+
   var game = Game(start)
-  for drop in drops {
+  for done, drop in drops {
+    invariant game.start == start and game.drops() == drops[..done]
+
     if not game.play(drop) { break }
   }
 

@@ -14,6 +14,9 @@ pub var number = saving.kept.current
 pub var game = saving.kept.game_to_open(@number)
 pub var scene = Scene(@game.start)
 
+// Recording a win keeps it only if it's recorded under the number of the dish that it was won on.
+tested claim @game.start == recipes.pour(@number)
+
 // How far the clock has got toward the scene's next tick, from 0 to 1.
 pub var between_ticks = 0.0
 

@@ -15,6 +15,11 @@ pub type Game { pub readonly start: Dish, pub readonly moves: List<Move> }
   claim every i, move in @moves {
     follows(if i == 0 { @start } else { @moves[i - 1].after }, move)
   }
+  // Nothing else goes into a move, so the same drops always make the same game.
+  claim every i, move in @moves {
+    move == outcome(if i == 0 { @start } else { @moves[i - 1].after }, move.drop)
+  }
+  claim @moves.is_empty() or not @start.is_solved()
 
 pub fn Game.new(take start: Dish) -> Game { Game { start, moves: [] } }
 
@@ -41,8 +46,11 @@ pub fn Game.try_out(self, drop: Drop) -> Move? {
   claim if result is some(move) { move.drop == drop and follows(@dish(), move) }
 
   if @is_won() or not drop.at.is_on_milk() { return none }
+  outcome(@dish(), drop)
+}
 
-  var after = copy @dish()
+fn outcome(before: Dish, drop: Drop) -> Move {
+  var after = copy before
   trails = after.drop(drop.word, drop.at)
   Move { drop, trails, after }
 }
@@ -94,4 +102,12 @@ pub fn replay(start: Dish, drops: [Drop]) -> Game {
   }
 
   game
+}
+
+pub proof fn drops_decide_the_game(a: Game, b: Game, count: Int) {
+  require a.start == b.start, 0 <= count <= a.moves.size, count <= b.moves.size
+  require every i in 0..count { a.moves[i].drop == b.moves[i].drop }
+  claim a.moves[..count] == b.moves[..count]
+
+  if count > 0 { drops_decide_the_game(a, b, count - 1) }
 }

@@ -21,9 +21,39 @@ fn saved(drop: Drop) -> SavedDrop {
   SavedDrop { word: drop.word.text, x: drop.at.x, y: drop.at.y }
 }
 
+spec fn is_saved_as(drop: Drop, kept: SavedDrop) -> Bool {
+  kept.word == drop.word.text and kept.x == drop.at.x and kept.y == drop.at.y
+}
+
+// The game is these drops played in order, as far as they can be.
+spec fn is_read_from(played: Game, drops: [SavedDrop]) -> Bool {
+  played.moves.size <= drops.size
+    and (every i, move in played.moves { is_saved_as(move.drop, drops[i]) })
+    and if drops.get(played.moves.size) is some(next) {
+      played.is_won()
+        or not words.all.has(next.word)
+        or not Point { x: next.x, y: next.y }.is_on_milk()
+    }
+}
+
+// Whatever was played on a dish reads back as the very same game.
+proof fn reads_back(played: Game, drops: [SavedDrop], again: Game) {
+  require played.start == again.start, is_read_from(again, drops)
+  require drops.size == played.moves.size,
+    every i, move in played.moves { is_saved_as(move.drop, drops[i]) }
+  claim again == played
+
+  game.drops_decide_the_game(again, played, again.moves.size)
+}
+
 fn restored(number: DishNumber, drops: [SavedDrop]) -> Game {
+  claim result.start == recipes.pour(number) and is_read_from(result, drops)
+
   var game = Game(recipes.pour(number))
-  for drop in drops {
+  for done, drop in drops {
+    invariant game.start == recipes.pour(number) and game.moves.size == done
+    invariant every i, move in game.moves { is_saved_as(move.drop, drops[i]) }
+
     word = words.find(drop.word) else break
     if not game.play(Drop { word, at: Point { x: drop.x, y: drop.y } }) { break }
   }
@@ -33,7 +63,9 @@ fn restored(number: DishNumber, drops: [SavedDrop]) -> Game {
 
 // The game that these drops make, if they solve the dish.
 pub fn winning_game(number: DishNumber, drops: [SavedDrop]) -> Game? {
-  claim if result is some(won) { won.is_won() }
+  claim if result is some(won) {
+    won.is_won() and won.start == recipes.pour(number) and is_read_from(won, drops)
+  }
 
   if drops.is_empty() { return none }
   played = restored(number, drops)
@@ -56,8 +88,33 @@ pub fn Progress.record(edit self, number: DishNumber, played: Game) {
   claim if not played.is_won() { identical(@best, old @best) }
   claim every other, drops in old @best { other == number or @best.get(other) == drops }
 
+  // No other dish gains a win, or has its attempt changed.
+  claim every other: DishNumber {
+    other == number
+      or (@best.get(other) == old @best.get(other)
+        and @unfinished.get(other) == old @unfinished.get(other))
+  }
+
+  // A win is kept, unless there's a shorter one, which it never replaces.
+  spec is_this_dish = played.start == recipes.pour(number)
+  spec has_shorter = old @best_game(number) is some(best) and best.moves.size < played.moves.size
+  claim if has_shorter { identical(@best, old @best) }
+  claim if is_this_dish and played.is_won() and not has_shorter { @best_game(number) == played }
+
+  // An attempt is opened just as it was left.
+  claim if is_this_dish and not played.is_won() and not played.moves.is_empty() {
+    @game_to_open(number) == played
+  }
+
+  claim if played.is_won() or played.moves.is_empty() { not @unfinished.has(number) }
+  claim @current == number
+
   @current = number
   drops = played.drops().map(saved)
+  proof if restored(number, drops) returns again and played.start == again.start {
+    reads_back(played, drops, again)
+  }
+
   if drops.is_empty() or played.is_won() {
     _ = @unfinished.swap_remove(number)
   } else {

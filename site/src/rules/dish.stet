@@ -177,6 +177,54 @@ pub fn Dish.drop(edit self, word: Word, soap: Point) -> List<Trail> {
   trails
 }
 
+pub fn Dish.after(self, word: Word, soap: Point) -> Dish {
+  var changed = copy self
+  _ = changed.drop(word, soap)
+  changed
+}
+
+// Having a word isn't enough, since a stray could be hemmed in. So this tries each one for real.
+pub fn Dish.can_move_every_stray(self) -> Bool {
+  claim if result { strays_can_be_moved(self) }
+
+  for i, stray in @floaters {
+    invariant every k in 0..i {
+      @target.bytes.has(@floaters[k].letter) or can_be_moved(self, k)
+    }
+
+    if not @is_stray(stray.letter) { continue }
+    word = words.clearing(stray.letter, @target) else return false
+    if @after(word, stray.at).floaters[i].at == stray.at { return false }
+    prove moves_it_and_spares_the_target(self, i, word, stray.at)
+  }
+
+  true
+}
+
+// For each stray there's a drop that moves it, and leaves all the target's letters where they are.
+pub spec fn strays_can_be_moved(dish: Dish) -> Bool {
+  every i, floater in dish.floaters {
+    dish.target.bytes.has(floater.letter) or can_be_moved(dish, i)
+  }
+}
+
+spec fn can_be_moved(dish: Dish, index: Int) -> Bool {
+  any word: Word {
+    any soap: Point { moves_it_and_spares_the_target(dish, index, word, soap) }
+  }
+}
+
+spec fn moves_it_and_spares_the_target(dish: Dish, index: Int, word: Word, soap: Point) -> Bool {
+  after = dish.after(word, soap)
+  soap.is_on_milk()
+    and 0 <= index < dish.floaters.size
+    and after.floaters.size == dish.floaters.size
+    and every i, floater in dish.floaters {
+      (i != index or after.floaters[i].at != floater.at)
+        and (not dish.target.bytes.has(floater.letter) or after.floaters[i] == floater)
+    }
+}
+
 // All that `drop` claims, for the claims of a game.
 pub spec fn was_dropped(
   before: Dish,

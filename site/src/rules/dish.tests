@@ -1,5 +1,5 @@
 import ./recipes
-import ./samples { at, dish_of, floater, moo, ring, word }
+import ./samples { at, dish_of, floater, moo, ring, walled_in, word }
 
 test "only the word's letters are pushed" {
   var dish = moo()
@@ -70,4 +70,8 @@ test "the inside of the ring is measured from its own center" {
   expect not aside.holds(at(401, -200))
     and not aside.holds(at(320, 20))
     and not aside.holds(at(-100, 200))
+}
+
+test "a stray that has a word, but is hemmed in, doesn't count as one that can be pushed" {
+  expect moo().can_move_every_stray() and not walled_in().can_move_every_stray()
 }

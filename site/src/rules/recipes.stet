@@ -1,7 +1,7 @@
 // Pours the dishes. A dish's number is its seed, so it's the same for everyone.
 import math { tau }
 import random { Rng }
-import ./dish { Dish, Floater }
+import ./dish { Dish, Floater, strays_can_be_moved }
 import ./geometry { Point, Ring, RingRadius }
 import ./push
 import ./words { Letter }
@@ -17,14 +17,14 @@ pub const message: List<Text> = [
 const most_strays = 8
 
 pub fn pour(number: DishNumber) -> Dish {
-  claim not result.is_solved()
+  claim not result.is_solved() and strays_can_be_moved(result)
 
   var rng = random.new(number)
   loop {
     target = message.get(number - 1) else any_target(edit rng)
     stray_count = min(2 + number / 2, most_strays)
     dish = scatter(target, stray_count, is_centered: number <= 2, edit rng) else continue
-    if not dish.is_solved() { return dish }
+    if not dish.is_solved() and dish.can_move_every_stray() { return dish }
   }
 }
 

@@ -1,3 +1,5 @@
+import ./samples { word }
+
 test "the first dishes spell the message" {
   expect List.filled_by(12, i => pour(i + 1).target).join(" ")
     == "one drop will send every little color swirling across this sleeping moon"
@@ -14,6 +16,29 @@ test "every dish has strays to clear and letters to gather" {
 }
 
 test "any number has a dish" (number: DishNumber) { expect pour(number).target.size >= 3 }
+
+// The claim is that one drop moves a stray. This is that such drops can get it out of the ring.
+test "each stray can be driven out of the ring, with the target's letters left alone" {
+  for number in 1..=200 {
+    start = pour(number)
+    for i, stray in start.floaters {
+      if start.target.bytes.has(stray.letter) { continue }
+      text = words.all.last_where(
+        text => text.bytes.has(stray.letter)
+          and not text.bytes.any(it => start.target.bytes.has(it))
+      ) else panic("no word spares the target")
+
+      var dish = copy start
+      for _ in 0..4 {
+        if dish.ring.holds(dish.floaters[i].at) { _ = dish.drop(word(text), dish.ring.center) }
+      }
+
+      expect not dish.ring.holds(dish.floaters[i].at)
+      expect dish.floaters.filter(it => start.target.bytes.has(it.letter))
+        == start.floaters.filter(it => start.target.bytes.has(it.letter))
+    }
+  }
+}
 
 // A saved game is only its drops, so a change in how dishes are poured, or in the word list, could
 // take away people's pictures. If this fails, that's what has happened.

@@ -135,11 +135,7 @@ fn changes_by_push_count(floater: Floater, soap: Point, dish: Dish) -> List<Int>
   changes
 }
 
-fn after(drop: Drop, dish: Dish) -> Dish {
-  var changed = copy dish
-  _ = changed.drop(drop.word, drop.at)
-  changed
-}
+fn after(drop: Drop, dish: Dish) -> Dish { dish.after(drop.word, drop.at) }
 
 fn total_trouble(dish: Dish) -> Int { dish.floaters.sum(floater => trouble(floater, dish)) }
 

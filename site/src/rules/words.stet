@@ -37,3 +37,13 @@ pub fn can_be_cleared(letter: Letter, target: Str) -> Bool {
 
   all.any(word => appearances(word, letter) > 0 and spares(word, target))
 }
+
+// The first word that pushes this letter and spares the target.
+pub fn clearing(letter: Letter, target: Str) -> Word? {
+  claim (result is not none) == can_be_cleared(letter, target)
+  claim if result is some(word) {
+    word.text.bytes.has(letter) and every other in target.bytes { not word.text.bytes.has(other) }
+  }
+
+  Word { text: try all.first_where(word => appearances(word, letter) > 0 and spares(word, target)) }
+}

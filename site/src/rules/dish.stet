@@ -49,6 +49,15 @@ pub proof fn letters_lie_clear(dish: Dish) {
   }
 }
 
+// Soap can be dropped on every side of a letter, even one that's against the rim.
+pub proof fn there_is_milk_behind(dish: Dish, index: Int, soap: Point) {
+  require 0 <= index < dish.floaters.size
+  require shapes.squared_gap(dish.floaters[index].at, soap) < 150 * 150
+  claim soap.is_on_milk()
+
+  shapes.triangle(geometry.middle, dish.floaters[index].at, soap, 850, 150)
+}
+
 fn is_fair(letter: Letter, target: Str) -> Bool {
   appearances(target, letter) > 0 or words.can_be_cleared(letter, target)
 }

@@ -1,5 +1,5 @@
 import ./recipes
-import ./samples { at, dish_of, floater, moo, ring, walled_in, word }
+import ./samples { after_careless_drops, at, dish_of, floater, moo, ring, walled_in, word }
 
 test "only the word's letters are pushed" {
   var dish = moo()
@@ -74,4 +74,49 @@ test "the inside of the ring is measured from its own center" {
 
 test "a stray that has a word, but is hemmed in, doesn't count as one that can be pushed" {
   expect moo().can_move_every_stray() and not walled_in().can_move_every_stray()
+}
+
+// Whether the shortest word with this letter, dropped here, moves it by at least its own width.
+fn is_freed(dish: Dish, index: Int, soap: Point) -> Bool {
+  stuck = dish.floaters[index]
+  text = words.shortest_first.first_where(it => it.bytes.has(stuck.letter)) else panic("no word")
+  soap.is_on_milk()
+    and geometry.distance(dish.after(word(text), soap).floaters[index].at, stuck.at) >= 124.0
+}
+
+// A place between a letter and the rim.
+fn behind(letter: Point) -> Point {
+  way = F64(letter.y).atan2(F64(letter.x))
+  letter.moved_by(120.0 * way.cos(), 120.0 * way.sin())
+}
+
+test "after careless play, soap behind any letter at the rim frees it" {
+  var hemmed_in = 0
+  for seed in 0..300 {
+    dish = after_careless_drops(seed)
+    for i, it in dish.floaters {
+      if geometry.distance(it.at, geometry.middle) > 700.0 {
+        expect is_freed(dish, i, behind(it.at))
+      }
+
+      if not is_freed(dish, i, geometry.middle) { hemmed_in += 1 }
+    }
+  }
+
+  // Otherwise the play wasn't careless enough to show anything.
+  expect hemmed_in > 1000
+}
+
+const places: List<Point> =
+  List.filled_by(21 * 21, i => at(i % 21 * 100 - 1000, i / 21 * 100 - 1000))
+
+test "after careless play, every letter can be freed by some drop" (seed: Int) {
+  dish = after_careless_drops(seed)
+  for i in 0..dish.floaters.size { expect places.any(soap => is_freed(dish, i, soap)) }
+}
+
+test "a letter that's walled in even against soap behind it can still be freed" {
+  dish = walled_in()
+  expect dish.after(word("ask"), at(970, 0)).floaters[0] == dish.floaters[0]
+  expect places.any(soap => is_freed(dish, 0, soap))
 }

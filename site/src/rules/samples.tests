@@ -1,6 +1,8 @@
 // Small dishes that are laid out by hand, for the tests of other files.
+import random
 import ./dish { Dish, Floater }
 import ./geometry { Coordinate, Point, Ring }
+import ./recipes { DishNumber }
 import ./words { Letter, Word }
 
 pub const ring = Ring { center: geometry.middle, radius: 300 }
@@ -28,4 +30,22 @@ pub fn moo() -> Dish {
 pub fn walled_in() -> Dish {
   floaters = [floater('k', 850, 0), floater('m', 495, 413), floater('o', 702, -300), floater('r', 779, 106), floater('n', 505, 0), floater('i', 703, 298), floater('n', 620, -484), floater('g', 450, -161), floater('b', 494, -413), floater('c', 312, 195), floater('d', 622, 484), floater('f', 450, 161), floater('h', 312, -195), floater('p', 779, -109), floater('w', 278, 0)]
   Dish.checked("morning", Ring { center: at(279, 0), radius: 368 }, floaters) else panic("the dish isn't fair")
+}
+
+// One of the first 40 dishes, after up to 60 drops of any words. Most of them fall in one place,
+// which crowds the letters against the far rim.
+pub fn after_careless_drops(seed: Int) -> Dish {
+  var rng = random.new(seed)
+  var dish = recipes.pour(DishNumber(1 + rng.below(40)))
+  favorite = anywhere(edit rng)
+  for _ in 0..=rng.below(60) {
+    soap = if rng.below(4) == 0 { anywhere(edit rng) } else { favorite }
+    _ = dish.drop(word(words.all[rng.below(words.all.size)]), soap)
+  }
+
+  dish
+}
+
+fn anywhere(edit rng: random.Rng) -> Point {
+  at(rng.below(2001) - 1000, rng.below(2001) - 1000).kept_within(1000)
 }

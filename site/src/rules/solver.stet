@@ -16,8 +16,9 @@ const finalists = 24
 // A drop that takes away less trouble than this is only marking time.
 const least_progress = 40
 
-// The solver gives up after this many drops.
-const patience = 30
+// The solver gives up after this many drops. A target with three or four like letters can take
+// over 30.
+const patience = 100
 
 // A word, with the pushes that it gives as pairs of a floater's index and a count.
 data Effect { text: Text, pushes: List<(Int, Int)> }

@@ -1,11 +1,20 @@
 // The first dish's target is ONE. Its O is at (445, 460), its N at (591, -285) and its E at
 // (-656, 236). The strays are U at (-109, 93) and G at (-74, -235), in a ring of radius 312.
-import test_tabs { css, wait }
+import test_tabs { BrowserTab, css, wait }
 import ./player {
-  click_milk, drop, dye_samples, floats_at, open_game, solve_first_dish, surface_color,
+  click_milk, drop, dye_samples, floats_at, letter_at, open_game, solve_first_dish, surface_color,
 }
+import ./rules/recipes
 
 with test_tabs
+
+// A letter's thin strokes need more pixels than the other tests have.
+fn open_sharp_game() -> BrowserTab {
+  tab = open_game()
+  tab.resize(1000, 640, pixel_ratio: 2.0)
+  wait(200ms)
+  tab
+}
 
 test "the first dish is drawn with its ring and its letters" {
   set_time_limit(120s)
@@ -16,6 +25,33 @@ test "the first dish is drawn with its ring and its letters" {
 
   expect floats_at(tab, -109, 93) == "a stray" and floats_at(tab, -74, -235) == "a stray"
   expect surface_color(tab, 312, 0).a == 255 and surface_color(tab, 270, 0).a == 0
+}
+
+test "each bead and tile shows its own letter, wherever it's pushed" {
+  set_time_limit(120s)
+  tab = open_sharp_game()
+  places = [(445, 460), (591, -285), (-656, 236), (-109, 93), (-74, -235)]
+  expect places.map(((x, y)) => letter_at(tab, x, y)) == ["O", "N", "E", "U", "G"]
+  drop(tab, "up", -109, -407)
+  expect letter_at(tab, -109, 93) == "" and letter_at(tab, -109, 358) == "U"
+}
+
+test "the letters of a solved dish spell its word along the rim" {
+  set_time_limit(120s)
+  tab = open_sharp_game()
+  solve_first_dish(tab)
+  expect [(-134, 860), (0, 870), (134, 860)].map(((x, y)) => letter_at(tab, x, y))
+    == ["O", "N", "E"]
+}
+
+test "a crowded dish shows the letters that the rules have, repeats and all" {
+  set_time_limit(120s)
+  tab = open_sharp_game()
+  tab.click(css("#message li:nth-child(11) button"))
+  wait(300ms)
+  floaters = recipes.pour(11).floaters
+  expect floaters.map(it => letter_at(tab, it.at.x, it.at.y))
+    == floaters.map(it => "{Char(it.letter)}".upper_ascii())
 }
 
 test "a word drives away just its own letters, which trail dye" {

@@ -1,5 +1,6 @@
 // What a player does, for the page tests. Places are in the dish's own units.
 import test_tabs { BrowserTab, TestColor, css, open_blank_tab, wait }
+import ./art/reading
 
 // A small window with few frames and no animation keeps the tests quick.
 pub fn open_game(is_animated: Bool = false, has_touch: Bool = false) -> BrowserTab {
@@ -43,6 +44,18 @@ pub fn floats_at(tab: BrowserTab, x: Int, y: Int) -> Str {
   color = surface_color(tab, x, y + 38)
   if color.a < 255 { return "nothing" }
   if min(color.r, min(color.g, color.b)) > 235 { "a stray" } else { "a target letter" }
+}
+
+// Reads the letter that floats here. It's white on a bead, and colored on a tile.
+pub fn letter_at(tab: BrowserTab, x: Int, y: Int) -> Text {
+  if floats_at(tab, x, y) == "nothing" { return "" }
+
+  is_tile = floats_at(tab, x, y) == "a stray"
+  (left, top, scale) = (pixels(tab, x), pixels(tab, y), pixels(tab, 1) - pixels(tab, 0))
+  reading.capital((across, down) => {
+    color = tab.color_at(css("#dish"), left + across * scale, top + down * scale)
+    (min(color.r, min(color.g, color.b)) > 175) != is_tile
+  })
 }
 
 // The dye at each point of a coarse grid.

@@ -1,0 +1,69 @@
+......###...... ..########..... .....#######... ..######....... ...#########... ...#########...
+......###...... ...###...##.... ....###...##... ...###...##.... ....##.....#... ....###....#...
+.....#####..... ....##...###... ...###.....#... ...###...###... ....##.....#... ....###....#...
+.....#.###..... ....##...##.... ...###......... ...###....##... ....##......... ....###........
+....##..##..... ....##...##.... ..###.......... ...###....###.. ....##...#..... ....###..#.....
+....#...###.... ....#######.... ..###.......... ...###....###.. ....######..... ....###..#.....
+....#######.... ...###...###... ..###.......... ...###....###.. ....##...#..... ....###..#.....
+...##.######... ...###....###.. ...###......... ...###....##... ....##......... ....###........
+...#.....###... ....##....##... ...###.....#... ...###....##... ....##.....#... ....###........
+..##.....###... ....##....##... ...####...##... ...###...##.... ....##.....#... ....###........
+..###....####.. ..#########.... .....#######... ..#######...... ...#########... ...#####.......
+............... ............... ............... ............... ............... ...............
+............... ............... ............... ............... ............... ...............
+
+......#####.... .######.######. .....#####..... ......#####.... ..#####..####.. ..######.......
+....##....##... ...##.....##... ......###...... .......###..... ...###....#.... ....##.........
+...##......#... ...##.....##... ......###...... .......###..... ...###...#..... ....##.........
+...##.......... ...##.....##... ......###...... ........##..... ...###..#...... ....##.........
+..###.......... ...##.....##... ......###...... .......###..... ...###.##...... ....##.........
+..###.......... ...#########... ......###...... .......###..... ...#######..... ....##.........
+..###...#####.. ...##.....##... ......###...... .......###..... ...###.####.... ....##.........
+..###.....###.. ...##.....##... ......###...... ........##..... ...###..###.... ....##.........
+..###.....###.. ...##.....##... ......###...... ....#..###..... ...###...###... ....##.....#...
+...###....##... ...##.....##... ......###...... ....#..###..... ...###....###.. ....##.....#...
+....########... .######.######. .....#####..... ....####....... ..#####...####. ..##########...
+............... ............... ............... ............... ............... ...............
+............... ............... ............... ............... ............... ...............
+
+####......##### ..####...####.. .....#####..... ...######...... .....#####..... ..#######......
+.####.....####. ...####....#... ...###...###... ....###..##.... ...###...###... ...###...##....
+.####.....####. ...####....#... ..###.....###.. ....##...###... ..###.....###.. ...###...###...
+.#####...#.##.. ...#.###...#... ..###.....###.. ....###..###... ..###.....###.. ...###...###...
+.#..##..##.##.. ...#..###..#... ..###.....###.. ....###..###... ..###.....###.. ...###...###...
+.#..###.#..###. ...#..####.#... ..###.....###.. ....###..##.... ..###.....###.. ...########....
+....###.#..###. ...#...###.#... ..###.....###.. ....#####...... ..###.....###.. ...###.###.....
+..#..####..###. ...#....####... ..###.....###.. ....###........ ..###.....###.. ...###..###....
+.##..###...##.. ...#......##... ..###.....###.. ....###........ ..###.....###.. ...##...###....
+.##...#....##.. ...#......##... ...###...###... ....###........ ...###...###... ...##....###...
+####..#..###### ..####.....#... .....#####..... ...#####....... .....#####..... ..#####...###..
+............... ............... ............... ............... .......###..... ...............
+............... ............... ............... ............... ........####... ...............
+
+......###...... ..###########.. ..#####..####.. ..####....###.. ####........### ...####..###...
+....##....#.... ..#...###...#.. ...###.....#... ...##......#... .##.....#....#. ....###...#....
+....##....#.... ..#...###...#.. ...###.....#... ....##....#.... .###...###...#. ....###..#.....
+....##......... ......###...... ...###.....#... ....##....#.... .###...###..##. .....#####.....
+....####....... ......###...... ...###.....#... ....###...#.... ..##..####..##. ......###......
+.....#####..... ......###...... ...###.....#... .....##..#..... ..###.#####.#.. ......###......
+........###.... ......###...... ...###.....#... .....##..#..... ..###.#.###.#.. ......####.....
+..........#.... ......###...... ...###.....#... ......###...... ...###...###... .....#..##.....
+..........#.... ......###...... ....##....##... ......###...... ...###...###... ....#...###....
+....#.....#.... ......###...... ....###...#.... ......###...... ...###...###... ...#.....###...
+....#####...... .....#####..... .....#####..... .......#....... ....#.....##... ..####..#####..
+............... ............... ............... ............... ............... ...............
+............... ............... ............... ............... ............... ...............
+
+..######.####.. ...#########...
+....##....##... ...##....###...
+....###...#.... ...#....###....
+.....##..##.... .......###.....
+.....###.#..... .......##......
+......###...... ......###......
+......###...... .....###.......
+......###...... ....###........
+......###...... ....###....#...
+......###...... ...###.....#...
+.....######.... ...#########...
+............... ...............
+............... ...............

@@ -1,5 +1,7 @@
 import json
-import test_tabs { becomes_true, css, wait }
+import test_tabs { TestColor, becomes_true, css, wait }
+import ../art/png { Picture }
+import ../art/reading
 import ../player { dye_samples, floats_at, open_game, solve_first_dish }
 import ../rules/game
 import ../rules/progress { Progress }
@@ -21,6 +23,80 @@ test "the saved picture is a large PNG that's named for its word" {
   expect file.body[1..4] == "PNG".bytes
     and file.body.be32(16) == 1800
     and file.body.be32(20) == 2150
+}
+
+fn difference(a: TestColor, b: TestColor) -> Int {
+  (a.r - b.r).abs() + (a.g - b.g).abs() + (a.b - b.b).abs() + (a.a - b.a).abs()
+}
+
+const backdrop = TestColor { r: 0x14, g: 0x24, b: 0x3a, a: 255 }
+const plain_milk = TestColor { r: 252, g: 248, b: 238, a: 255 }
+
+fn is_ink(picture: Picture, x: F64, y: F64) -> Bool {
+  difference(picture.color_at(x, y), backdrop) > 200
+}
+
+// The stretches of columns that have ink between these rows, from left to right.
+fn inked_stretches(picture: Picture, top: Int, bottom: Int) -> List<(Int, Int)> {
+  var stretches = List<(Int, Int)>()
+  for x in 0..picture.width {
+    if not List.filled_by(bottom - top, i => top + i).any(y => is_ink(picture, F64(x), F64(y))) {
+      continue
+    }
+
+    if stretches.last()?.1 == x {
+      stretches[stretches.size - 1].1 += 1
+    } else {
+      stretches.push((x, x + 1))
+    }
+  }
+
+  stretches
+}
+
+// The title is 120 pixels in size, and stands on row 1900.
+fn title_of(picture: Picture) -> Text {
+  scale = 120.0 / 74.0
+  var title = ""
+  for (left, right) in inked_stretches(picture, 1810, 1900) {
+    title += reading.capital((across, down) => {
+      x = F64(left + right) / 2.0 + across * scale
+      F64(left) <= x < F64(right) and is_ink(picture, x, 1900.0 + (down - 25.0) * scale)
+    })
+  }
+
+  title
+}
+
+test "the saved picture has the finished dye and its caption, even while the dish is swirling" {
+  set_time_limit(180s)
+  tab = open_game()
+  solve_first_dish(tab)
+  finished = dye_samples(tab)
+  tab.set_reduced_motion(false)
+  tab.click("Watch again")
+  tab.click("Save the picture")
+  expect becomes_true(10m, () => not tab.downloads().is_empty())
+  picture = png.decode(tab.downloads()[0].body)
+
+  // The milk is 1560 across, and 120 in from the corner. The two pictures can differ where a sample
+  // falls on the edge of a streak.
+  saved = List.filled_by(
+    36,
+    i => picture.color_at(
+      120.0 + 1560.0 * F64(i % 6 + 2) / 9.0,
+      120.0 + 1560.0 * F64(i / 6 + 2) / 9.0,
+    ),
+  )
+  expect List.filled_by(36, i => difference(saved[i], finished[i])).count(it => it < 90) >= 32
+  expect saved.count(color => difference(color, plain_milk) > 90) >= 10
+
+  expect picture.color_at(20.0, 20.0) == backdrop and is_ink(picture, 900.0, 100.0)
+  expect title_of(picture) == "ONE"
+
+  // The smaller lines aren't read, but they're there.
+  expect inked_stretches(picture, 1945, 1995).size >= 5
+    and inked_stretches(picture, 2055, 2090).size >= 5
 }
 
 test "watching again plays the same drops to the same picture" {

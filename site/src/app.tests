@@ -4,6 +4,7 @@ import test_tabs { BrowserTab, css, wait }
 import ./player {
   click_milk, drop, dye_samples, floats_at, letter_at, open_game, solve_first_dish, surface_color,
 }
+import ./rules/geometry
 import ./rules/recipes
 
 with test_tabs
@@ -52,6 +53,20 @@ test "a crowded dish shows the letters that the rules have, repeats and all" {
   floaters = recipes.pour(11).floaters
   expect floaters.map(it => letter_at(tab, it.at.x, it.at.y))
     == floaters.map(it => "{Char(it.letter)}".upper_ascii())
+}
+
+// The first dish's ring is in the middle, where a ring that ignored its center would be too.
+test "a ring that's off center is drawn where the rules have it" {
+  set_time_limit(120s)
+  tab = open_game()
+  tab.click(css("#message li:nth-child(11) button"))
+  wait(300ms)
+  ring = recipes.pour(11).ring
+  expect geometry.distance(ring.center, geometry.middle) > 50.0
+  for (dx, dy) in [(1, 0), (0, 1), (-1, 0), (0, -1)] {
+    wire = surface_color(tab, ring.center.x + dx * ring.radius, ring.center.y + dy * ring.radius)
+    expect wire.a == 255 and wire.r > wire.g > wire.b
+  }
 }
 
 test "a word drives away just its own letters, which trail dye" {

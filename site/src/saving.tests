@@ -19,6 +19,17 @@ test "a reload in the middle of a dish keeps the letters, the dye and Undo" {
   expect tab.value("Soap word") == "gnu"
 }
 
+test "an attempt that's started over doesn't come back after a reload" {
+  set_time_limit(120s)
+  tab = open_game()
+  drop(tab, "gnu", 700, -300)
+  expect tab.texts(css("#score")) == ["1 drop · par 3"]
+  tab.click("Start over")
+  tab.reload()
+  wait(300ms)
+  expect tab.texts(css("#score")) == ["0 drops · par 3"] and floats_at(tab, -74, -235) == "a stray"
+}
+
 test "a win is still there after a reload, and so is the next dish" {
   set_time_limit(120s)
   tab = open_game()

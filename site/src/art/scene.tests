@@ -30,6 +30,25 @@ test "only a letter that moves sheds dye" {
   }
 }
 
+test "a letter's dye is shed all along its way, just where the letter is" {
+  played = game.replay(moo(), [kick()])
+  color = dyes.color_of('k', moo())
+  var scene = Scene(moo()), heights = List<F64>()
+  while not scene.is_still(played) {
+    count = scene.marbling.blots.size
+    scene.step(played)
+    for blot in scene.marbling.blots[count..].filter(it => it.color == color) {
+      size = F64(blot.outline.size())
+      center = Vector { x: blot.outline.xs.sum() / size, y: blot.outline.ys.sum() / size }
+      letter = timeline.position(at(0, 200), [at(0, 435), at(0, 609)], F64(scene.tick))
+      expect (center - letter).length() < 20.0
+      heights.push(center.y)
+    }
+  }
+
+  expect heights.size >= 4 and heights[0] < 300.0 and heights[heights.size - 1] > 540.0
+}
+
 test "the scene ends as the game's picture, whatever was undone on the way" {
   // The first move ends at tick 116, and the second at 232.
   ticks = each(0, 50, 116, 117, 232)

@@ -1,4 +1,4 @@
-import test_tabs { BrowserTab, TestColor, css, wait }
+import test_tabs { BrowserTab, TestColor, becomes_true, css, wait }
 import ../player { drop, dye_samples, open_game, solve_first_dish }
 
 with test_tabs
@@ -10,6 +10,13 @@ fn open_dish(tab: BrowserTab, number: Int) {
 
 fn is_close(a: TestColor, b: TestColor) -> Bool {
   (a.r - b.r).abs() + (a.g - b.g).abs() + (a.b - b.b).abs() < 90
+}
+
+// A picture is painted once it's scrolled into view.
+fn shelf_picture(tab: BrowserTab) -> List<TestColor> {
+  tab.hover(css(".shelf canvas"))
+  expect becomes_true(10s, () => tab.color_at(css(".shelf canvas"), 30.0, 30.0).a == 255)
+  dye_samples(tab, canvas: ".shelf canvas")
 }
 
 test "a solved dish puts its word and its picture on the shelf" {
@@ -38,6 +45,20 @@ test "a longer win leaves the shelf as it was, and the shelf opens the best one"
   expect tab.texts(css("#message small"))[0] == "Dish 1 · 3 drops"
   open_dish(tab, 1)
   expect tab.texts(css("#recipe li")) == ["gnu", "duo", "bee"]
+}
+
+test "a shorter win puts its own picture on the shelf" {
+  set_time_limit(120s)
+  tab = open_game()
+  drop(tab, "milk", 0, 0)
+  solve_first_dish(tab)
+  longer = shelf_picture(tab)
+  tab.click("Play again")
+  solve_first_dish(tab)
+  shorter = shelf_picture(tab)
+  tab.reload()
+  wait(500ms)
+  expect shorter != longer and shorter == shelf_picture(tab)
 }
 
 test "a dish that's left half done is as it was, and its word isn't carried to another" {

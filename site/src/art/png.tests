@@ -2,7 +2,12 @@
 import test_tabs { TestColor }
 
 // Each row of `bytes` begins with its filter's number, which is of no more use.
-pub type Picture { pub readonly width: Int, pub readonly height: Int, channels: Int, bytes: List<u8> }
+pub type Picture {
+  pub readonly width: Int,
+  pub readonly height: Int,
+  channels: Int,
+  bytes: List<u8>,
+}
 
 pub fn Picture.color_at(self, x: F64, y: F64) -> TestColor {
   at = y.to_int_clamped() * (@width * @channels + 1) + 1 + x.to_int_clamped() * @channels
@@ -52,8 +57,15 @@ fn guess(filter: u8, left: Int, above: Int, corner: Int) -> Int {
     2 => above
     3 => (left + above) / 2
     4 => {
-      (to_left, to_above, to_corner) = ((above - corner).abs(), (left - corner).abs(), (left + above - 2 * corner).abs())
-      if to_left <= min(to_above, to_corner) { left } else if to_above <= to_corner { above } else { corner }
+      (to_left, to_above, to_corner) =
+        ((above - corner).abs(), (left - corner).abs(), (left + above - 2 * corner).abs())
+      if to_left <= min(to_above, to_corner) {
+        left
+      } else if to_above <= to_corner {
+        above
+      } else {
+        corner
+      }
     }
     else => panic("there's no such filter")
   }

@@ -17,18 +17,11 @@ pub proof fn scales_to_a_unit(x: F64, y: F64, gap: F64) {
   claim is_unit(x / gap, y / gap)
 
   prove ((x / gap) * (x / gap) + (y / gap) * (y / gap) - 1.0).abs() <= 1e-5
-
-  has_short_sides(x / gap, y / gap)
 }
 
 proof fn has_short_sides(dx: F64, dy: F64) {
   require dx.abs() <= 5000.0, dy.abs() <= 5000.0, (dx * dx + dy * dy - 1.0).abs() <= 1e-5
   claim dx.abs() <= 1.01 and dy.abs() <= 1.01 and dx.abs() + dy.abs() <= 1.6
-
-  prove (dx.abs() - 1.0) * (dx.abs() - 1.0) >= 0.0
-  prove (dy.abs() - 1.0) * (dy.abs() - 1.0) >= 0.0
-  prove 2.0 * dx.abs() <= dx * dx + 1.001
-  prove 2.0 * dy.abs() <= dy * dy + 1.001
 }
 
 // (x, y) is a step of this length along (dx, dy), after rounding.
@@ -55,19 +48,12 @@ pub proof fn keeps_a_step(dx: F64, dy: F64, length: F64, x: Int, y: Int) {
 proof fn is_in_range(square: Int, length: F64) {
   require is_about(square, length), 72.0 <= length <= 400.0
   claim 70 * 70 <= square <= 402 * 402
-
-  prove 5183.0 <= length * length <= 160_001.0
-  prove length * length >= 71.9 * length
-  prove 4901.0 <= F64(square) <= 161_000.0
 }
 
 proof fn keeps_a_sign(way: F64, length: F64, rounded: Int) {
   require way.abs() <= 1.01, 72.0 <= length <= 400.0, rounded.abs() <= 4000
   require (F64(rounded) - way * length).abs() <= 0.52
   claim (if way >= 0.0 { rounded >= 0 }) and (if way <= 0.0 { rounded <= 0 })
-
-  prove if way >= 0.0 { F64(rounded) >= -0.6 }
-  prove if way <= 0.0 { F64(rounded) <= 0.6 }
 }
 
 proof fn keeps_a_square(exact: F64, rounded: Int) {
@@ -76,13 +62,10 @@ proof fn keeps_a_square(exact: F64, rounded: Int) {
   claim (F64(rounded * rounded) - exact * exact).abs() <= 1.05 * exact.abs() + 0.3
 
   prove -406.0 <= F64(rounded) <= 406.0
-  prove -406 <= rounded <= 406
 }
 
 pub proof fn leads_away(from: Point, to: Point, soap: Point) {
   require if from.x > soap.x { to.x >= from.x } else if from.x < soap.x { to.x <= from.x }
   require if from.y > soap.y { to.y >= from.y } else if from.y < soap.y { to.y <= from.y }
   claim squared_gap(to, soap) >= squared_gap(from, soap) + squared_gap(from, to)
-
-  prove (to.x - from.x) * (from.x - soap.x) >= 0 and (to.y - from.y) * (from.y - soap.y) >= 0
 }

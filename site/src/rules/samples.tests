@@ -28,8 +28,14 @@ pub fn moo() -> Dish {
 
 // The tightest corner that a search could find for a letter, here the stray K, in a full dish.
 pub fn walled_in() -> Dish {
-  floaters = [floater('k', 850, 0), floater('m', 495, 413), floater('o', 702, -300), floater('r', 779, 106), floater('n', 505, 0), floater('i', 703, 298), floater('n', 620, -484), floater('g', 450, -161), floater('b', 494, -413), floater('c', 312, 195), floater('d', 622, 484), floater('f', 450, 161), floater('h', 312, -195), floater('p', 779, -109), floater('w', 278, 0)]
-  Dish.checked("morning", Ring { center: at(279, 0), radius: 368 }, floaters) else panic("the dish isn't fair")
+  floaters = [
+    floater('k', 850, 0), floater('m', 495, 413), floater('o', 702, -300), floater('r', 779, 106),
+    floater('n', 505, 0), floater('i', 703, 298), floater('n', 620, -484), floater('g', 450, -161),
+    floater('b', 494, -413), floater('c', 312, 195), floater('d', 622, 484), floater('f', 450, 161),
+    floater('h', 312, -195), floater('p', 779, -109), floater('w', 278, 0),
+  ]
+  Dish.checked("morning", Ring { center: at(279, 0), radius: 368 }, floaters)
+    else panic("the dish isn't fair")
 }
 
 // One of the first 40 dishes, after up to 60 drops of any words. Most of them fall in one place,

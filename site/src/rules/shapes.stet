@@ -41,7 +41,6 @@ pub proof fn open_milk_is_clear(letter: Point, ring: Ring) {
   claim is_wholly_inside(letter, ring) == ring.holds(letter)
   claim is_wholly_outside(letter, ring) != ring.holds(letter)
 
-  prove covers(letter, letter)
   prove every spot: Point {
     if covers(letter, spot) { squared_gap(center_of_dish, spot) < 912 * 912 }
   } by {
@@ -88,6 +87,8 @@ proof fn dot_product_is_bounded(x: Int, y: Int, u: Int, v: Int, first: Int, seco
   require first > 0, second > 0, x * x + y * y <= first * first, u * u + v * v <= second * second
   claim x * u + y * v <= first * second
 
+  // Scale each vector by the other's bound. Their difference has a square that isn't negative, and
+  // multiplying that out gives the claim.
   (across, down) = (x * second - u * first, y * second - v * first)
   prove across * across + down * down >= 0
   prove (x * x + y * y) * (second * second) <= first * first * (second * second)

@@ -23,49 +23,78 @@ be beaten. A solved dish can be watched again, or saved as a PNG. Progress is ke
 
 ## The rules it keeps
 
-These are **proved**, in site/src/rules:
+These are **proved**, in site/src/rules. The dish's radius is 1000 units, and a letter's is 62.
 
-- Only a word from the built-in list can be dropped.
+- Only a word from the built-in list can be dropped, and only on the milk.
 - A letter that isn't in the dropped word doesn't move. One that is gets exactly one push for each
-  time it appears, and no push brings it nearer to the soap. That a push really moves a letter with
-  room to go, and how far, is only tested.
-- The ring wins exactly when it holds the target's letters, counting repeats, and nothing else.
-  Whether a place is inside the ring is one line of arithmetic, which is only tested.
-- In every dish, each stray is in some listed word that has none of the target's letters, and the
-  target's letters are all afloat with none to spare. This is checked each time a dish is poured,
-  and it's proved that no dish gets past the check or stops meeting it.
-- No letter comes to rest outside the dish, on another letter or across the ring's line.
-- A solved dish takes no more drops, and a drop makes the very move that was forecast for it.
-- Recording a game never changes another dish's best win, and an unfinished game changes none. A
-  saved win is checked each time it's read, by playing its drops again, which is only tested.
+  time it appears, and no push brings it nearer to the soap.
+- If its landing place is free, a pushed letter goes straight away from the soap by its whole
+  stride, give or take a unit. A stride is at most 400 and over 70, and is longer nearer the soap.
+  Otherwise the letter settles somewhere free that's farther from the soap, and it stays put only if
+  every place that it tries is ruled out. The stride's exact figures, where the rim stops a letter,
+  which places it tries and that it takes the nearest are only tested.
+- The ring wins exactly when it holds the target's letters, counting repeats, and nothing else. Each
+  of those is then wholly inside the ring, and each stray is wholly outside.
+- No part of a letter comes to rest outside the dish, on another letter or across the ring's line,
+  and there's milk to drop soap on all round every letter. Where letters lie is claimed by
+  shapes.stet, which shares no arithmetic or constant with the code.
+- Each move in a game is its word's pushes, away from the place of its drop, on the dish that the
+  move before it left. A drop makes the very move that was forecast for it, and a solved dish takes
+  no more. Undo takes back the last move and nothing else.
+- Recording a win keeps it, unless that dish has a shorter one, which it never replaces. An
+  unfinished game changes no best win, and no other dish gains or loses a win or an attempt.
+- A recorded win or attempt reads back as the very same game, and saved drops count as a win only if
+  playing them solves that dish. This stops at the record. Its trip through JSON and the browser's
+  storage, and that the page records a game under its own dish's number, are only tested.
+
+These are **checked each time a dish is poured**, and it's proved that no dish gets past the check:
+
+- The target's letters are all afloat with none to spare, and each stray is in some listed word that
+  has none of them. It's proved that no drop changes that.
+- For each stray there's a drop that really moves it, and leaves all the target's letters where they
+  are. That's of the dish as it's poured, since a player can crowd a stray later.
+
+The proofs are about calls that return. Those about dishes and saving assume that pouring does.
 
 These are **only tested**:
 
-- Pouring a dish comes to an end, and the hints solve it. The tests solve the first 100 dishes.
-- The shortest win is the one that's kept, and Undo puts back the letters and the dye.
-- The same drops leave the same picture.
+- Pouring a dish comes to an end. In the first 200, each stray can be driven right out of the ring
+  by a word that spares the target.
+- The hints solve the first 100 dishes, and dishes that careless drops have left in a heap.
+- A letter that's hemmed in can be freed. After careless play, soap behind it at the rim always did
+  that. In the tightest layout that a search could find it doesn't, but soap elsewhere does.
+- An old save's 20 wins are still wins, in the rules and in the page. The whole word list, the first
+  200 dishes and about 2,000 drops are pinned too.
+- The same drops leave the same picture, dye is shed along a letter's way, and Undo puts it back.
 - All that the page shows and does: the drawing, the word finder, the score, the shelf, saving, and
-  the mouse, touch and keys. Of the saved PNG only the name, size and caption's words are tested,
-  and of the sound only the notes and the switch.
+  the mouse, touch and keys. The letters on the beads and tiles are read back from their pixels, by
+  shapes that were taken from Liberation Serif, so those tests may fail with another font.
+- The saved PNG has the finished dye and the target as its title. Its two smaller lines are seen to
+  be there, and the wording of the list of soap is tested apart from the picture.
+- Of the sound, only the notes and the switch.
 
 ## What the brief left open
 
 - Every floating letter in the word is pushed, however far off, but a near one goes further.
 - Letters never shove each other. One whose landing place is taken settles beside it, and one that's
-  hemmed in, as it can be against the rim, stays where it is. Soap can always be dropped behind it.
+  hemmed in, as it can be against the rim, stays where it is. Soap can always be dropped behind it,
+  though in a tight enough crowd it has to be dropped elsewhere to free it.
 - A word can be used again, and one that pushes nothing still counts as a drop.
 - A stray is never one of the target's letters, since no word could push it and spare the target.
 - The list has about 4,100 common words, with few plurals or other endings.
+- A target with three or four like letters can take dozens of hints. Past 100, it would have no par.
 - In a very long game the oldest dye sinks, to keep the page quick.
 
 A saved game is only its drops. So changing the word list, how dishes are poured or how letters are
-pushed can turn people's wins back into unsolved dishes. A test pins the first 60 dishes.
+pushed can turn people's wins back into unsolved dishes. The tests in rules/old_saves.tests fail at
+such a change, and so shouldn't be updated to fit it.
 
 ## The code
 
 In site/src:
 
-- rules/ has the game, with no page in it. Start with dish.stet.
+- rules/ has the game, with no page in it. Start with dish.stet. shapes.stet and rounding.stet are
+  only for the proofs.
 - art/ turns moves into marbled dye, paint and notes. Dye is kept as outlines that currents stretch.
 - session.stet, soap.stet, aiming.stet, saving.stet and speaker.stet hold the page's state.
 - views/ draws it.

@@ -187,8 +187,11 @@ pub fn Dish.drop(edit self, word: Word, soap: Point) -> List<Trail> {
 }
 
 pub fn Dish.after(self, word: Word, soap: Point) -> Dish {
+  claim any trails: List<Trail> { was_dropped(self, word, soap, trails, result) }
+
   var changed = copy self
-  _ = changed.drop(word, soap)
+  _trails = changed.drop(word, soap)
+  prove was_dropped(self, word, soap, _trails, changed)
   changed
 }
 

@@ -78,3 +78,16 @@ test "the game goes on when nothing can be saved" {
   tab.click("Next dish")
   expect tab.is_visible("Dish 2")
 }
+
+test "a tab that was left open doesn't wipe out the drops made in another" {
+  set_time_limit(120s)
+  (left_open, other) = (open_game(), open_game())
+  drop(other, "gnu", 700, -300)
+  drop(other, "duo", 500, 500)
+  other.close()
+  drop(left_open, "milk", 0, 0)
+  left_open.reload()
+  wait(500ms)
+  expect left_open.texts(css("#score strong")) == ["3 drops"]
+  expect left_open.texts(css(".done")) == ["O", "N", "G", "U"]
+}

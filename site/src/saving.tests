@@ -91,3 +91,31 @@ test "a tab that was left open doesn't wipe out the drops made in another" {
   expect left_open.texts(css("#score strong")) == ["3 drops"]
   expect left_open.texts(css(".done")) == ["O", "N", "G", "U"]
 }
+
+// The claim in session.stet is tested in both tabs after each of these steps.
+test "two tabs that take turns at a dish play one attempt" {
+  set_time_limit(120s)
+  (first, second) = (open_game(), open_game())
+  drop(first, "gnu", 700, -300)
+  drop(second, "milk", 0, 0)
+  first.click("Undo")
+  expect first.value("Soap word") == "milk"
+  drop(second, "duo", 500, 500)
+  drop(first, "bee", -900, 300)
+  expect first.texts(css("#recipe li")) == ["gnu", "duo", "bee"]
+
+  second.click("Start over")
+  drop(second, "up", 0, 0)
+  expect first.texts(css("#score strong")) == ["1 drop"] and not first.is_visible("Gathered")
+}
+
+test "a tab that slept through another's drops catches up when it's shown" {
+  set_time_limit(120s)
+  tab = open_game()
+  tab.hide()
+  attempt = `{"unfinished": [[1, [{"word": "gnu", "x": 700, "y": -300}]]]}`
+  tab.store(:local, "progress", attempt, is_heard: false)
+  tab.show()
+  wait(300ms)
+  expect tab.texts(css(".done")) == ["N", "G"]
+}

@@ -109,12 +109,12 @@ test "two tabs that take turns at a dish play one attempt" {
   expect first.texts(css("#score strong")) == ["1 drop"] and not first.is_visible("Gathered")
 }
 
-test "a tab that slept through another's drops catches up when it's shown" {
+test "a tab that was hidden during another's drops has them when it's shown" {
   set_time_limit(120s)
   tab = open_game()
   tab.hide()
   attempt = `{"unfinished": [[1, [{"word": "gnu", "x": 700, "y": -300}]]]}`
-  tab.store(:local, "progress", attempt, is_heard: false)
+  tab.store(:local, "progress", attempt)
   tab.show()
   wait(300ms)
   expect tab.texts(css(".done")) == ["N", "G"]

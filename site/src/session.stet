@@ -52,14 +52,27 @@ task find_par {
   @par = await worker.run(() => solver.solve(start)?.size) else return
 }
 
+// Another tab may play this dish too. An attempt that ends there stays here, where it does no harm.
+task follow_other_tabs {
+  restart on saving.kept
+
+  if saving.kept.unfinished.has(@number) and saving.kept.game_to_open(@number) != @game {
+    show(@number)
+  }
+}
+
 pub fn open(chosen: DishNumber) {
+  show(chosen)
+  saving.set_current(chosen)
+}
+
+fn show(chosen: DishNumber) {
   @number = chosen
   @game = saving.kept.game_to_open(chosen)
   @scene = Scene(@game.start)
   @dye_version += 1
   @mode = mode_for(@game)
   soap.clear()
-  saving.set_current(chosen)
 }
 
 pub fn open_next() { open(saving.kept.next_unsolved(@number)) }

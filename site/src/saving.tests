@@ -119,3 +119,19 @@ test "a tab that was hidden during another's drops has them when it's shown" {
   wait(300ms)
   expect tab.texts(css(".done")) == ["N", "G"]
 }
+
+// The dye takes seconds to catch up, and a drop meanwhile pushes the letters from where they are
+// now.
+test "an attempt can be seen and aimed at as soon as it's opened" {
+  set_time_limit(120s)
+  tab = open_game()
+  drop(tab, "milk", 0, 0)
+  drop(tab, "milk", 0, 0)
+  drop(tab, "up", -109, -407)
+  tab.set_reduced_motion(false)
+  tab.reload()
+  tab.type("Soap word", "milk")
+  wait(300ms)
+  expect floats_at(tab, -109, 358) == "a stray" and tab.texts(css(".done")) == ["U"]
+  expect tab.texts(css("#forecast")) == ["After a drop here: Bring in O, N and E. Clear out G."]
+}

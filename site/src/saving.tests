@@ -1,4 +1,4 @@
-import test_tabs { css, wait }
+import test_tabs { becomes_true, css, wait }
 import ./player { drop, dye_samples, floats_at, open_game, solve_first_dish }
 import ./rules/old_saves { old_save }
 
@@ -134,4 +134,33 @@ test "an attempt can be seen and aimed at as soon as it's opened" {
   wait(300ms)
   expect floats_at(tab, -109, 358) == "a stray" and tab.texts(css(".done")) == ["U"]
   expect tab.texts(css("#forecast")) == ["After a drop here: Bring in O, N and E. Clear out G."]
+}
+
+test "however an attempt is opened, its letters are in place, and later drops play out" {
+  set_time_limit(180s)
+  way = each("shelf", "next", "other tab")
+  tab = open_game()
+  solve_first_dish(tab)
+  tab.click("Next dish")
+  for _ in 0..2 {
+    tab.click("Hint")
+    tab.press("enter")
+    wait(200ms)
+  }
+
+  (left, attempt) = (tab.texts(css("#left")), tab.stored(:local, "progress"))
+  tab.click(if way == "other tab" { "Start over" } else { css("#message li:nth-child(1) button") })
+  tab.set_reduced_motion(false)
+  match way {
+    "shelf" => tab.click(css("#message li:nth-child(2) button"))
+    "next" => tab.click("Next dish")
+    else => tab.store(:local, "progress", attempt)
+  }
+
+  expect tab.texts(css("#left")) == left
+  wait(3s)
+  tab.click("Hint")
+  tab.press("enter")
+  expect tab.texts(css("#left")) == left
+  expect becomes_true(2s, () => tab.texts(css("#left")) != left)
 }

@@ -27,18 +27,27 @@ pub var between_ticks = 0.0
 pub var dye_version = 0
 
 // The dish as the player sees it. The panel follows this, so that it never runs ahead of the milk.
-live moves_landed = @scene.moves_landed(@game)
+live moves_landed = if @mode == :resuming { @game.moves.size } else { @scene.moves_landed(@game) }
+pub live moves_drawn = if @mode == :resuming { @game.moves.size } else { @scene.moves_shown }
 pub live have_letters_landed = @moves_landed == @game.moves.size
 pub live seen_dish = copy @game.dish_after(@moves_landed)
 
 // A dish that was won earlier is replayed quickly when it's opened, and slowly on request.
-type Mode = playing | revisiting | watching
+// In an attempt that's resumed, the letters are in place at once, and only the dye has to catch up.
+type Mode = playing | resuming | revisiting | watching
 
 var mode = mode_for(@game)
-pub live shows_victory = @mode != :playing or @seen_dish.is_solved()
+pub live shows_victory = (@mode is :revisiting | :watching) or @seen_dish.is_solved()
 
 fn mode_for(opened: Game) -> Mode {
-  if opened.is_won() { :revisiting } else { :playing }
+  if opened.is_won() { return :revisiting }
+  if opened.moves.is_empty() { :playing } else { :resuming }
+}
+
+task finish_resuming {
+  run while @mode == :resuming and @scene.is_still(@game)
+
+  @mode = :playing
 }
 
 // Par is the number of drops that following every hint would take. It's none until that's known.

@@ -6,7 +6,6 @@ import ../rules/game { Game, Move }
 import ../rules/geometry { Ring }
 import ./dyes
 import ./milk_painter { trace_circle }
-import ./scene { Scene }
 import ./timeline { ease_in_out, ease_out, progress, push_ticks }
 import ./vector { Vector }
 
@@ -14,18 +13,16 @@ const letter_radius = F64(geometry.letter_radius)
 
 pub const serif = "Georgia, 'Iowan Old Style', 'Liberation Serif', serif"
 
-// `between` is how far the clock has got toward the scene's next tick, and `seconds` rocks the
-// letters.
+// This paints the game `now` ticks after its first `moves_drawn` moves. `seconds` rocks the letters.
 pub fn paint_surface(
   pen: CanvasRenderingContext2D,
   game: Game,
-  scene: Scene,
-  between: F64,
+  moves_drawn: Int,
+  now: F64,
   seconds: F64,
 ) {
-  dish = game.dish_after(scene.moves_shown)
-  now = F64(scene.tick) + between
-  move: read Move? = game.moves.get(scene.moves_shown)
+  dish = game.dish_after(moves_drawn)
+  move: read Move? = game.moves.get(moves_drawn)
   finale = if move is some(playing) {
     finale_progress(playing, now)
   } else {

@@ -110,7 +110,8 @@ fn paint_above_milk(pen: CanvasRenderingContext2D, seconds: F64) {
     paint_label(pen, move.drop, session.seen_dish)
   }
 
-  paint_surface(pen, session.game, session.scene, session.between_ticks, seconds)
+  now = F64(session.scene.tick) + session.between_ticks
+  paint_surface(pen, session.game, session.moves_drawn, now, seconds)
   if aiming.forecast is some(move) { paint_soap(pen, move) }
   if soap.hinted_place is some(place) { paint_cross(pen, place) }
 }

@@ -59,3 +59,11 @@ test "a click on the milk with no word points to the field" {
   wait(600ms)
   expect tab.count(css(".beckoning")) == 0
 }
+
+test "Enter takes the word that Undo put back to the dish" {
+  tab = open_game()
+  drop(tab, "guru", 700, -300)
+  tab.click("Undo")
+  tab.press_in("Soap word", "enter")
+  expect tab.value("Soap word") == "guru" and tab.is_focused(css("#dish"))
+}

@@ -67,3 +67,20 @@ test "Enter takes the word that Undo put back to the dish" {
   tab.press_in("Soap word", "enter")
   expect tab.value("Soap word") == "guru" and tab.is_focused(css("#dish"))
 }
+
+test "Enter never swaps a whole word, however it got into the field" {
+  set_time_limit(120s)
+  tab = open_game()
+  drop(tab, "guru", 700, -300)
+  for _ in 0..each(0, 2) { tab.press_in("Soap word", "down") }
+  match each("typed", "picked", "hinted", "undone") {
+    "typed" => tab.type("Soap word", "car")
+    "picked" => tab.click(role(:option, offered(tab)[3]))
+    "hinted" => tab.click("Hint")
+    else => tab.click("Undo")
+  }
+
+  word = tab.value("Soap word")
+  tab.press_in("Soap word", "enter")
+  expect tab.value("Soap word") == word and tab.is_focused(css("#dish"))
+}

@@ -98,8 +98,7 @@ pub fn drop_at(at: Point) {
 pub fn undo() {
   undone = @game.undo() else return
   rewind(@game.moves.size)
-  soap.clear()
-  soap.pick(undone.word.text)
+  soap.give(undone.word.text)
   saving.record(@number, @game)
 }
 

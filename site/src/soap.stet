@@ -11,6 +11,9 @@ pub live word = words.find(@spelling)
 pub var prefix = ""
 pub var wanted_letters: List<u8> = []
 
+// A word that Undo or a hint has put in the field. It's offered first, since Enter takes an offer.
+pub var given: Text? = none
+
 // The place that a hint gave for this word. It's forgotten as soon as the word changes.
 pub var hinted_place: Point? = none
 
@@ -20,6 +23,7 @@ pub fn type_in(text: Str) {
   @typed = text
   @prefix = tidied(text)
   @wanted_letters = []
+  @given = none
   @hinted_place = none
 }
 
@@ -28,9 +32,14 @@ pub fn pick(text: Str) {
   @typed = text
 }
 
+pub fn give(text: Str) {
+  clear()
+  @typed = text
+  @given = text
+}
+
 pub fn take_hint(hint: Drop) {
-  type_in("")
-  @typed = hint.word.text
+  give(hint.word.text)
   @hinted_place = hint.at
 }
 

@@ -16,7 +16,15 @@ live offer = if not soap.prefix.is_empty() {
     words: finder.pushing(soap.wanted_letters, session.game.start),
   }
 } else {
-  Offer { heading: "Words to try", words: finder.to_try(session.seen_dish) }
+  Offer { heading: "Words to try", words: given_first(finder.to_try(session.seen_dish)) }
+}
+
+fn given_first(take found: List<Text>) -> List<Text> {
+  given = soap.given else return found
+  found.retain(word => word != given)
+  found.insert(0, given)
+  found.truncate(finder.most_offered)
+  found
 }
 
 live prompt = if soap.word is some(word) {

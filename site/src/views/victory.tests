@@ -133,3 +133,19 @@ test "the last of the twelve dishes reveals the whole message" {
   tab.click("Next dish")
   expect tab.is_visible(css("h2", text: "Dish 13"))
 }
+
+test "with reduced motion, watching again stops at each drop" {
+  set_time_limit(120s)
+  tab = open_game()
+  solve_first_dish(tab)
+  tab.set_frame_rate(each(10, 60))
+  tab.click("Watch again")
+  wait(500ms)
+  expect floats_at(tab, -74, -235) == "a stray"
+  for word in ["gnu", "duo", "bee"] {
+    expect tab.texts(css("#recipe [aria-current=true]")) == [word]
+    wait(1s)
+  }
+
+  expect floats_at(tab, 0, 870) == "a target letter"
+}

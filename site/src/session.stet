@@ -23,6 +23,9 @@ tested claim if saving.kept.unfinished.has(@number) { @game == saving.kept.game_
 // How far the clock has got toward the scene's next tick, from 0 to 1.
 pub var between_ticks = 0.0
 
+// With reduced motion, how long the scene has waited to show its next move.
+var seconds_at_rest = 0.0
+
 // This goes up whenever the dye changes, which is how its canvas knows to paint it again.
 pub var dye_version = 0
 
@@ -112,6 +115,7 @@ pub fn start_over() {
 
 pub fn watch_again() {
   @mode = :watching
+  @seconds_at_rest = 0.0
   rewind(0)
 }
 
@@ -135,9 +139,14 @@ pub fn let_time_pass(seconds: F64) {
   @dye_version += 1
 }
 
-// For someone who has asked for less motion, a move happens all at once.
-pub fn skip_a_move() {
+// For someone who has asked for less motion, a move happens all at once. If they're watching a game
+// again, it rests for a second first.
+pub fn skip_a_move(seconds: F64) {
   if @scene.is_still(@game) { return }
+
+  @seconds_at_rest += seconds
+  if @mode == :watching and @seconds_at_rest < 1.0 { return }
+  @seconds_at_rest = 0.0
 
   shown = @scene.moves_shown
   while @scene.moves_shown == shown { @scene.step(@game) }

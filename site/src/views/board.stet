@@ -84,12 +84,8 @@ fn animate(canvas: HTMLCanvasElement) {
     is_calm = Window.matches_media("(prefers-reduced-motion: reduce)")
 
     // A hidden tab gets no frames, so a long gap counts as a short one.
-    if is_calm {
-      session.skip_a_move()
-    } else {
-      session.let_time_pass(min(now - last_frame, 100.0) / 1000.0)
-    }
-
+    seconds = min(now - last_frame, 100.0) / 1000.0
+    if is_calm { session.skip_a_move(seconds) } else { session.let_time_pass(seconds) }
     last_frame = now
 
     if fit(milk.canvas) or painted_version != session.dye_version {

@@ -112,7 +112,7 @@ test "watching again plays the same drops to the same picture" {
   wait(1500ms)
   expect tab.texts(css("#recipe [aria-current=true]")) == ["duo"]
   tab.set_reduced_motion(true)
-  wait(300ms)
+  wait(2500ms)
   expect dye_samples(tab) == finished and tab.has_text(css("#score"), "3 drops")
 }
 

@@ -90,3 +90,16 @@ test "an Enter that's held down picks the word and doesn't drop it" {
   tab.key_up("enter")
   expect tab.is_focused(dish) and not has_dropped(tab)
 }
+
+// A finger can't scroll from the dish while it has a word to aim.
+test "the whole dish fits the screen, whichever way that's held" {
+  set_time_limit(120s)
+  tab = open_game()
+  for (short, long) in [(340, 740), (320, 568), (360, 844), (768, 1024), (720, 1280)] {
+    for (width, height) in [(long, short), (short, long)] {
+      tab.resize(width, height)
+      box = tab.bounding_box(css(".board"))
+      expect F64(short) * 0.7 <= box.height <= F64(short) and box.width == box.height
+    }
+  }
+}

@@ -37,7 +37,7 @@ h3, .caption {
   grid-template:
     "board header" auto
     "board panel" 1fr
-    / minmax(0, clamp(24rem, 100dvh - 4.5rem, 60rem)) 25rem;
+    / minmax(0, clamp(16rem, 100dvh - 4.5rem, 60rem)) 25rem;
   justify-content: center;
   align-items: start;
   gap: 0.8rem clamp(1.5rem, 4vw, 4rem);
@@ -56,6 +56,7 @@ h3, .caption {
   main { padding: 0.9rem }
   h1 { margin: 0; font-size: 1.6rem }
   .table { grid-template: "header" "board" "panel" / minmax(0, 34rem) }
+  .table > .board { justify-self: center; width: min(100%, max(16rem, 100svh - 1rem)) }
 }
 
 /* A word looks like a small bar of soap. */

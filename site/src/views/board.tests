@@ -99,7 +99,7 @@ test "the whole dish fits the screen, whichever way that's held" {
     for (width, height) in [(long, short), (short, long)] {
       tab.resize(width, height)
       box = tab.bounding_box(css(".board"))
-      expect F64(short) * 0.7 <= box.height <= F64(short) and box.width == box.height
+      expect F64(short * 2 / 3) <= box.height <= F64(short) and box.width == box.height
     }
   }
 }

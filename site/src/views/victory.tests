@@ -149,3 +149,23 @@ test "with reduced motion, watching again stops at each drop" {
 
   expect floats_at(tab, 0, 870) == "a target letter"
 }
+
+test "a key that's still held from the winning drop doesn't skip the win" {
+  set_time_limit(120s)
+  key = each("space", "enter")
+  tab = open_game()
+  for _ in 0..2 {
+    tab.click("Hint")
+    tab.press(key)
+    wait(200ms)
+  }
+
+  tab.click("Hint")
+  tab.key_down(key)
+  wait(500ms)
+  tab.key_repeat(key)
+  tab.key_up(key)
+  expect tab.is_visible("Gathered")
+  tab.press(key)
+  expect tab.is_visible(css("h2", text: "Dish 2"))
+}

@@ -15,7 +15,14 @@ pub view Victory() {
     <h3>"Gathered"</h3>
     <p class="won-word">{session.game.start.target.upper_ascii()}</p>
     <p id="verdict" role="status">{tally.verdict(session.game.moves.size, session.par)}</p>
-    <button class="primary" autofocus aria-describedby="verdict" on.click={session.open_next()}>
+    // The Space that made the winning drop may still be held down.
+    <button
+      class="primary"
+      autofocus
+      aria-describedby="verdict"
+      on.keydown={if event.repeat and event.key == " " { event.prevent_default() }}
+      on.click={session.open_next()}
+    >
       "Next dish"
       <Icon name={icons.arrow_right}/>
     </button>

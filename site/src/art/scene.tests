@@ -63,9 +63,19 @@ test "the scene ends as the game's picture, whatever was undone on the way" {
 
 test "none of the first dye sinks in an ordinary game" {
   set_time_limit(120s)
-  dish = recipes.pour(each(8, 11))
-  played = game.replay(dish, solver.solve(dish) else panic("the dish wasn't solved"))
-  first = picture(Game(dish), fine_spacing).blots.map(blot => (blot.color, blot.opacity))
+  played = game_at_par(each(8, 11))
+  first = picture(Game(played.start), fine_spacing).blots.map(blot => (blot.color, blot.opacity))
   last = picture(played, fine_spacing)
   expect last.blots[..first.size].map(blot => (blot.color, blot.opacity)) == first
+}
+
+fn game_at_par(number: recipes.DishNumber) -> Game {
+  dish = recipes.pour(number)
+  game.replay(dish, solver.solve(dish) else panic("the dish wasn't solved"))
+}
+
+test "the shelf's picture of SLEEPING has all the dye that the dish has" {
+  set_time_limit(120s)
+  played = game_at_par(11)
+  expect picture(played, 40.0).blots.size == picture(played, fine_spacing).blots.size
 }

@@ -79,3 +79,10 @@ test "the shelf's picture of SLEEPING has all the dye that the dish has" {
   played = game_at_par(11)
   expect picture(played, 40.0).blots.size == picture(played, fine_spacing).blots.size
 }
+
+test "a rough picture never loses more dye than the dish does" {
+  set_time_limit(180s)
+  played = game_at_par(each(12, 14, 31))
+  kept = picture(played, fine_spacing).blots.size
+  for spacing in [30.0, 40.0, 60.0] { expect picture(played, spacing).blots.size >= kept }
+}

@@ -10,9 +10,9 @@ pub data Blot { color: Literal, opacity: F64, outline: Outline }
 // outline's points are at a bend, so a larger one gives the same picture more roughly and quickly.
 pub type Marbling { pub readonly blots: List<Blot>, spacing: F64 }
 
-// Stirring makes outlines longer without end. When their points times the spacing come to this, the
-// oldest dye sinks.
-const most_detail = 900_000.0
+// Stirring makes outlines longer without end. Past this many points, the oldest dye sinks. A curve
+// needs four times the spacing to halve its points, so a rough picture keeps about the same dye.
+fn most_points(spacing: F64) -> F64 { 60_000.0 * (15.0 / spacing).sqrt() }
 
 pub fn Marbling.new(spacing: F64) -> Marbling { Marbling { blots: [], spacing } }
 
@@ -35,5 +35,5 @@ pub fn Marbling.drift(edit self, flow: Flow) {
 // Evens out the points of each outline, which currents stretch apart and bunch together.
 pub fn Marbling.smooth(edit self) {
   for edit blot in @blots { blot.outline = blot.outline.respaced(@spacing) }
-  while F64(@point_count()) * @spacing > most_detail { _ = @blots.remove(0) }
+  while F64(@point_count()) > most_points(@spacing) { _ = @blots.remove(0) }
 }

@@ -46,6 +46,8 @@ These are **proved**, in site/src/rules. The dish's radius is 1000 units, and a 
 - A recorded win or attempt reads back as the very same game, and saved drops count as a win only if
   playing them solves that dish. This stops at the record. Its trip through JSON and the browser's
   storage, and that the page records a game under its own dish's number, are only tested.
+- The dish that's chosen to come next has no win yet, and is past the message only once all twelve of
+  its dishes have one. The whole message is given just then. That the page uses these is only tested.
 
 These are **checked each time a dish is poured**, and it's proved that no dish gets past the check:
 

@@ -17,7 +17,8 @@ pub var scene = Scene(@game.start)
 // Recording a win keeps it only if it's recorded under the number of the dish that it was won on.
 tested claim @game.start == recipes.pour(@number)
 
-// Saving this game replaces the dish's saved attempt, so that has to be the one that's being played.
+// Saving this game replaces the dish's saved attempt, so that has to be the one that's being
+// played.
 tested claim if saving.kept.unfinished.has(@number) { @game == saving.kept.game_to_open(@number) }
 
 // How far the clock has got toward the scene's next tick, from 0 to 1.

@@ -13,7 +13,8 @@ const letter_radius = F64(geometry.letter_radius)
 
 pub const serif = "Georgia, 'Iowan Old Style', 'Liberation Serif', serif"
 
-// This paints the game `now` ticks after its first `moves_drawn` moves. `seconds` rocks the letters.
+// This paints the game `now` ticks after its first `moves_drawn` moves. `seconds` rocks the
+// letters.
 pub fn paint_surface(
   pen: CanvasRenderingContext2D,
   game: Game,

@@ -128,9 +128,18 @@ pub fn Progress.record(edit self, number: DishNumber, played: Game) {
 
 // The next dish that isn't solved. The message's dishes all come before the rest.
 pub fn Progress.next_unsolved(self, after: DishNumber) -> DishNumber {
+  claim @best_game(result) is none
+  claim result <= 12 or every number in 1..=12 { @best_game(number) is not none }
+
   count = recipes.message.size
   start = if after <= count { Int(after) } else { 0 }
   for step in 0..count {
+    invariant every passed in 1..=12 {
+      if start < passed <= start + step or passed + 12 <= start + step {
+        @best_game(passed) is not none
+      }
+    }
+
     number = DishNumber((start + step) % count + 1)
     if @best_game(number) is none { return number }
   }
@@ -142,6 +151,8 @@ pub fn Progress.next_unsolved(self, after: DishNumber) -> DishNumber {
 
 // The message, once every one of its dishes is solved.
 pub fn Progress.whole_message(self) -> Text? {
+  claim (result is not none) == every number in 1..=12 { @best_game(number) is not none }
+
   if @next_unsolved(1) > recipes.message.size { "{recipes.message.join(" ")}." } else { none }
 }
 

@@ -32,7 +32,7 @@ These are **proved**, in site/src/rules. The dish's radius is 1000 units, and a 
   stride, give or take a unit. A stride is at most 400 and over 70, and is longer nearer the soap.
   Otherwise the letter settles somewhere free that's farther from the soap, and it stays put only if
   every place that it tries is ruled out. The stride's exact figures, where the rim stops a letter,
-  which places it tries and that it takes the nearest are only tested.
+  which places it tries and that it takes the nearest are only tested, and so is how far off it ends.
 - The ring wins exactly when it holds the target's letters, counting repeats, and nothing else. Each
   of those is then wholly inside the ring, and each stray is wholly outside.
 - No part of a letter comes to rest outside the dish, on another letter or across the ring's line,
@@ -68,6 +68,7 @@ These are **only tested**:
 - An old save's 20 wins are still wins, in the rules and in the page. The whole word list, the first
   200 dishes and about 2,000 drops are pinned too.
 - The same drops leave the same picture, dye is shed along a letter's way, and Undo puts it back.
+- A tab plays the attempt that's saved for its dish, so it follows another tab's drops there.
 - All that the page shows and does: the drawing, the word finder, the score, the shelf, saving, and
   the mouse, touch and keys. The letters on the beads and tiles are read back from their pixels, by
   shapes that were taken from Liberation Serif, so those tests may fail with another font.
@@ -85,7 +86,12 @@ These are **only tested**:
 - A stray is never one of the target's letters, since no word could push it and spare the target.
 - The list has about 4,100 common words, with few plurals or other endings.
 - A target with three or four like letters can take dozens of hints. Past 100, it would have no par.
-- In a very long game the oldest dye sinks, to keep the page quick.
+- The oldest dye sinks, to keep the page quick. In a crowded dish the first pools can start to go
+  after six drops, and the first trails after about eighteen. The shelf may keep a little more.
+- Each dish keeps one win: the shortest, or the later of two that tie. Start over can't be undone.
+- A dish that has both a win and an attempt opens at the attempt. Its letters are in place at once,
+  and its dye takes some seconds to catch up.
+- SLEEPING is a target, but isn't in the list.
 
 A saved game is only its drops. So changing the word list, how dishes are poured or how letters are
 pushed can turn people's wins back into unsolved dishes. The tests in rules/old_saves.tests fail at

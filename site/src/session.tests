@@ -1,0 +1,86 @@
+import test_tabs { BrowserTab, css, wait }
+import ./player { drop, dye_samples, floats_at, letter_at, open_game, solve_first_dish }
+
+with test_tabs
+
+fn score(tab: BrowserTab) -> Text { tab.texts(css("#score strong")).join("") }
+
+fn begin_first_dish(tab: BrowserTab) {
+  drop(tab, "gnu", 700, -300)
+  drop(tab, "duo", 500, 500)
+}
+
+test "Undo after Start over brings back the whole attempt, and saves it again" {
+  set_time_limit(120s)
+  tab = open_game()
+  tab.resize(1000, 640, pixel_ratio: 2.0)
+  begin_first_dish(tab)
+  dye = dye_samples(tab)
+  tab.click("Start over")
+  wait(200ms)
+  expect score(tab) == "0 drops" and dye_samples(tab) != dye
+  tab.click("Undo")
+
+  places = [(-366, 83), (-275, -256), (108, 220), (183, -168), (-656, 236)]
+  for is_reloaded in [false, true] {
+    if is_reloaded { tab.reload() }
+    wait(500ms)
+    expect score(tab) == "2 drops" and tab.value("Soap word") == "" and dye_samples(tab) == dye
+    expect places.map(((x, y)) => letter_at(tab, x, y)) == ["U", "G", "O", "N", "E"]
+  }
+
+  drop(tab, "bee", -900, 300)
+  expect tab.is_visible("Gathered") and score(tab) == "3 drops"
+}
+
+test "a hint doesn't stop Undo from bringing the attempt back, and the next takes back one drop" {
+  set_time_limit(120s)
+  tab = open_game()
+  begin_first_dish(tab)
+  for button in ["Start over", "Hint", "Undo"] { tab.click(button) }
+  expect score(tab) == "2 drops" and tab.value("Soap word") == ""
+  tab.click("Undo")
+  wait(200ms)
+  expect score(tab) == "1 drop" and tab.value("Soap word") == "duo"
+  expect floats_at(tab, 445, 460) == "a target letter"
+}
+
+test "a drop after Start over begins a new attempt for good" {
+  set_time_limit(120s)
+  tab = open_game()
+  begin_first_dish(tab)
+  tab.click("Start over")
+  drop(tab, "zip", 0, 0)
+  tab.click("Undo")
+  expect score(tab) == "0 drops" and tab.is_disabled("Undo")
+}
+
+test "so does a drop in another tab" {
+  set_time_limit(120s)
+  (first, second) = (open_game(), open_game())
+  begin_first_dish(first)
+  first.click("Start over")
+  second.reload()
+  wait(300ms)
+  drop(second, "bee", -900, 300)
+  expect score(first) == "1 drop"
+  first.click("Undo")
+  expect score(first) == "0 drops" and first.value("Soap word") == "bee"
+  expect first.is_disabled("Undo")
+}
+
+test "Undo after Play again brings back a win that isn't the best" {
+  set_time_limit(120s)
+  tab = open_game()
+  solve_first_dish(tab)
+  tab.click("Play again")
+  drop(tab, "zip", 0, 0)
+  solve_first_dish(tab)
+  dye = dye_samples(tab)
+  tab.click("Play again")
+  tab.click("Undo")
+  wait(200ms)
+  expect score(tab) == "4 drops" and dye_samples(tab) == dye
+  expect tab.texts(css("#recipe li")) == ["zip", "gnu", "duo", "bee"]
+  expect tab.texts(css("#message small"))[0] == "Dish 1 · 3 drops"
+}

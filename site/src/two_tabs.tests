@@ -1,0 +1,119 @@
+// Two tabs play the first dish at random, beside a plain model of what each should show and of what
+// should be saved. In the model a game is just its words, and an empty one stands for none.
+import json
+import random
+import test_tabs { BrowserTab, css, wait }
+import ./player { drop, open_game }
+import ./rules/progress { Progress }
+
+with test_tabs
+
+// These win the dish. ZIP and MILK push nothing, so they make wins that are longer, and ties.
+const solution: List<(Text, Int, Int)> = [("gnu", 700, -300), ("duo", 500, 500), ("bee", -900, 300)]
+
+fn headway(game: [Text]) -> Int { game.count(word => word != "zip" and word != "milk") }
+fn is_win(game: [Text]) -> Bool { headway(game) == 3 }
+
+type Step = advance | waste(Text) | undo | start_over | hint | open | reload
+
+data Screen { game: List<Text> = [], offer: List<Text> = [] }
+data Model { screens: List<Screen>, attempt: List<Text> = [], best: List<Text> = [] }
+
+// A step that's listed more than once is taken more often.
+fn Model.choices(self, who: Int) -> List<Step> {
+  screen = @screens[who]
+  var steps: List<Step> = [:open, :reload]
+  if not screen.game.is_empty() { steps += List.filled(3, Step.start_over) }
+  if is_win(screen.game) { return steps }
+
+  steps += List.filled(8, Step.advance) + [Step.waste("zip"), Step.waste("milk"), Step.hint]
+  if not screen.game.is_empty() { steps.push(:undo) }
+  if not screen.offer.is_empty() { steps += List.filled(10, Step.undo) }
+  steps
+}
+
+fn Model.drop(edit self, who: Int, word: Str) {
+  game = @screens[who].game + [word]
+  for edit screen in @screens { screen.offer = [] }
+  @screens[who].game = game
+  @attempt = if is_win(game) { [] } else { game }
+  if is_win(game) and (@best.is_empty() or game.size <= @best.size) { @best = game }
+}
+
+fn Model.apply(edit self, who: Int, step: Step) {
+  screen = copy @screens[who]
+  match step {
+    :advance => @drop(who, solution[headway(screen.game)].0)
+    :waste(word) => @drop(who, word)
+    :undo if screen.offer.is_empty() => {
+      _ = @screens[who].game.pop()
+      @attempt = @screens[who].game
+    }
+    :undo => {
+      @screens[who] = Screen { game: screen.offer }
+      if not is_win(screen.offer) { @attempt = screen.offer }
+    }
+    :start_over => {
+      @screens[who] = Screen { offer: screen.game }
+      @attempt = []
+    }
+    :hint => {}
+    :open | :reload => {
+      @screens[who] = Screen { game: if @attempt.is_empty() { @best } else { @attempt } }
+    }
+  }
+
+  if @attempt.is_empty() { return }
+  for edit other in @screens { other = Screen { game: @attempt } }
+}
+
+fn act(tab: BrowserTab, screen: Screen, step: Step) {
+  match step {
+    :advance => {
+      (word, x, y) = solution[headway(screen.game)]
+      drop(tab, word, x, y)
+    }
+    :waste(word) => drop(tab, word, 0, 0)
+    :undo => tab.click("Undo")
+    :start_over => tab.click(if is_win(screen.game) { "Play again" } else { "Start over" })
+    :hint => tab.click("Hint")
+    :open => tab.click(css("#message li:nth-child(1) button"))
+    :reload => tab.reload()
+  }
+
+  wait(100ms)
+}
+
+fn Model.expect_shown(self, tab: BrowserTab, screen: Screen) {
+  expect tab.texts(css("#score strong")) == [screen.game.size.with_noun("drop", "drops")]
+  if is_win(screen.game) {
+    expect tab.texts(css("#recipe li")) == screen.game
+    return
+  }
+
+  expect tab.is_disabled("Undo") == (screen.game.is_empty() and screen.offer.is_empty())
+  kind = if is_win(screen.offer) { "win" } else { "attempt" }
+  sentence = if screen.offer.is_empty() { "" } else { "Undo brings back your {kind}." }
+  expect tab.texts(css("#way-back")).join("") == sentence
+}
+
+fn Model.expect_saved(self, tab: BrowserTab) {
+  kept = json.decode<Progress>(tab.stored(:local, "progress") else `{}`)
+  expect (kept.unfinished.get(1) else []).map(it => it.word) == @attempt
+  expect (kept.best.get(1) else []).map(it => it.word) == @best
+}
+
+test "whatever two tabs do, each shows its game, and no win or drop is lost" {
+  set_time_limit(300s)
+  var rng = random.new(each(1..=4))
+  tabs = [open_game(), open_game()]
+  var model = Model { screens: [Screen {}, Screen {}] }
+  for _ in 0..50 {
+    who = rng.below(2)
+    step = rng.choice(model.choices(who)) else panic("there's always a step")
+    act(tabs[who], model.screens[who], step)
+    model.apply(who, step)
+    for i, tab in tabs { model.expect_shown(tab, model.screens[i]) }
+    model.expect_saved(tabs[who])
+  }
+}

@@ -19,7 +19,11 @@ It's written in Stet, whose pages are experimental. It has been tried only in Ch
 3. Click, lift your finger or press Enter to drop it. Letting go off the milk drops nothing.
 
 Undo and Hint are free. Par is the number of drops that following every hint would take, and it can
-be beaten. A solved dish can be watched again, or saved as a PNG. Progress is kept in the browser.
+be beaten. A solved dish can be watched again, or saved as a PNG. Progress is kept in the browser,
+and a browser that's killed may lose the latest drops.
+
+After Start over or Play again, Undo brings back the whole game, and the panel says so. The offer
+ends at the next drop on that dish, in any tab, or when you open a dish or reload.
 
 ## The rules it keeps
 
@@ -43,6 +47,9 @@ These are **proved**, in site/src/rules. The dish's radius is 1000 units, and a 
   no more. Undo takes back the last move and nothing else.
 - Recording a win keeps it, unless that dish has a shorter one, which it never replaces. An
   unfinished game changes no best win, and no other dish gains or loses a win or an attempt.
+- Giving up a game, as Start over and Play again do, removes the saved attempt only if it's that very
+  game. Bringing an attempt back saves that very game, unless another has been saved there since.
+  Neither changes a saved win, or any other attempt.
 - A recorded win or attempt reads back as the very same game, and saved drops count as a win only if
   playing them solves that dish. This stops at the record. Its trip through JSON and the browser's
   storage, and that the page records a game under its own dish's number, are only tested.
@@ -69,6 +76,8 @@ These are **only tested**:
   200 dishes and about 2,000 drops are pinned too.
 - The same drops leave the same picture, dye is shed along a letter's way, and Undo puts it back.
 - A tab plays the attempt that's saved for its dish, so it follows another tab's drops there.
+- Undo after Start over or Play again puts back the game and its dye, for just as long as it's on
+  offer. Random play in two tabs is compared with a model of what each shows and what's saved.
 - All that the page shows and does: the drawing, the word finder, the score, the shelf, saving, and
   the mouse, touch and keys. The letters on the beads and tiles are read back from their pixels, by
   shapes that were taken from Liberation Serif, so those tests may fail with another font.
@@ -88,7 +97,9 @@ These are **only tested**:
 - A target with three or four like letters can take dozens of hints. Past 100, it would have no par.
 - The oldest dye sinks, to keep the page quick. In a crowded dish the first pools can start to go
   after six drops, and the first trails after about eighteen. The shelf may keep a little more.
-- Each dish keeps one win: the shortest, or the later of two that tie. Start over can't be undone.
+- Each dish keeps one win: the shortest, or the later of two that tie.
+- The offer to undo Start over also ends if another tab saves an attempt there by its own Undo, since
+  this tab then follows that attempt.
 - A dish that has both a win and an attempt opens at the attempt. Its letters are in place at once,
   and its dye takes some seconds to catch up.
 - SLEEPING is a target, but isn't in the list.
@@ -109,4 +120,4 @@ In site/src:
 
 The page uses Stet's look, icons and combobox. It leaves out extra/undo, since a game already keeps
 its moves to replay and save them, and widgets/shortcuts, since the keys only type and aim. It leaves
-out widgets/toasts too, since each message has a fixed place beside the field that it's about.
+out widgets/toasts too, since each message has a fixed place beside the control that it's about.

@@ -74,6 +74,22 @@ task follow_other_tabs {
   }
 }
 
+// What Start over or Play again cleared away, for as long as Undo can bring it back.
+data SetAside { game: Game, scene: Scene, mode: Mode }
+
+var set_aside: SetAside? = none
+pub live game_set_aside = copy @set_aside?.game
+
+// Bringing a game back would take the place of any drop that's been made since.
+tested claim if @set_aside is not none { @game.moves.is_empty() }
+
+// Another tab has made a drop on this dish, or saved a win there.
+task forget_set_aside {
+  restart on saving.drop_counts.get(@number), saving.kept.best.get(@number)
+
+  @set_aside = none
+}
+
 pub fn open(chosen: DishNumber) {
   show(chosen)
   saving.set_current(chosen)
@@ -85,6 +101,7 @@ fn show(chosen: DishNumber) {
   @scene = Scene(@game.start)
   @dye_version += 1
   @mode = mode_for(@game)
+  @set_aside = none
   soap.clear()
 }
 
@@ -93,13 +110,19 @@ pub fn open_next() { open(saving.kept.next_unsolved(@number)) }
 pub fn drop_at(at: Point) {
   word = soap.word else return
   if not @game.play(Drop { word, at }) { return }
+  @set_aside = none
   soap.clear()
   saving.record(@number, @game)
+  saving.count_drop(@number)
   speaker.play(@game.moves[@game.moves.size - 1])
 }
 
-// The word goes back in the field, ready to be dropped somewhere better.
 pub fn undo() {
+  if @set_aside.take() is some(earlier) { bring_back(earlier) } else { take_back_drop() }
+}
+
+// The word goes back in the field, ready to be dropped somewhere better.
+fn take_back_drop() {
   undone = @game.undo() else return
   rewind(@game.moves.size)
   soap.give(undone.word.text)
@@ -107,11 +130,21 @@ pub fn undo() {
 }
 
 pub fn start_over() {
+  saving.give_up(@number, @game)
+  @set_aside = SetAside { game: @game, scene: @scene, mode: @mode }
   @game = Game(@game.start)
   @mode = :playing
   rewind(0)
   soap.clear()
-  saving.record(@number, @game)
+}
+
+fn bring_back(take earlier: SetAside) {
+  @game = earlier.game
+  @scene = earlier.scene
+  @mode = earlier.mode
+  @dye_version += 1
+  soap.clear()
+  saving.bring_back(@number, @game)
 }
 
 pub fn watch_again() {

@@ -1,5 +1,5 @@
 import test_tabs { BrowserTab, css, wait }
-import ./player { drop, dye_samples, floats_at, letter_at, open_game, solve_first_dish }
+import ./player { aim, drop, dye_samples, floats_at, letter_at, open_game, solve_first_dish }
 
 with test_tabs
 
@@ -83,4 +83,72 @@ test "Undo after Play again brings back a win that isn't the best" {
   expect score(tab) == "4 drops" and dye_samples(tab) == dye
   expect tab.texts(css("#recipe li")) == ["zip", "gnu", "duo", "bee"]
   expect tab.texts(css("#message small"))[0] == "Dish 1 · 3 drops"
+}
+
+test "typing, aiming and drops on other dishes leave the offer, and opening a dish ends it" {
+  set_time_limit(120s)
+  (tab, other) = (open_game(), open_game())
+  other.click(css("#message li:nth-child(2) button"))
+  begin_first_dish(tab)
+  tab.click("Start over")
+  tab.type("Soap word", "bee")
+  aim(tab, -900, 300)
+  drop(other, "zip", 0, 0)
+  expect tab.is_visible("Undo brings back your attempt.") and tab.is_enabled("Undo")
+  tab.click(css("#message li:nth-child({each(1, 3)}) button"))
+  expect not tab.is_visible("Undo brings back your attempt.") and tab.is_disabled("Undo")
+}
+
+test "another tab's winning drop ends the offer, even if that win isn't kept" {
+  set_time_limit(120s)
+  (first, second) = (open_game(), open_game())
+  solve_first_dish(first)
+  first.click("Play again")
+  drop(first, "zip", 0, 0)
+  begin_first_dish(first)
+  first.click("Start over")
+  expect first.is_enabled("Undo")
+  drop(second, "bee", -900, 300)
+  expect score(second) == "4 drops" and score(first) == "0 drops" and first.is_disabled("Undo")
+}
+
+test "neither Start over nor its Undo loses a drop that this tab hasn't heard of yet" {
+  set_time_limit(120s)
+  tab = open_game()
+  begin_first_dish(tab)
+  button = each("Start over", "Undo")
+  if button == "Undo" { tab.click("Start over") }
+  attempt = `{"unfinished": [[1, [{"word": "bee", "x": -900, "y": 300}]]]}`
+  tab.store(:local, "progress", attempt, is_heard: false)
+  tab.click(button)
+  expect score(tab) == "1 drop"
+  tab.reload()
+  tab.click("Undo")
+  expect tab.value("Soap word") == "bee"
+}
+
+test "an attempt that's brought back in the middle of a move goes on to the same dye" {
+  set_time_limit(120s)
+  tab = open_game(is_animated: true)
+  begin_first_dish(tab)
+  tab.click("Start over")
+  wait(300ms)
+  tab.click("Undo")
+  wait(4s)
+  dye = dye_samples(tab)
+  tab.set_reduced_motion(true)
+  tab.reload()
+  wait(500ms)
+  expect score(tab) == "2 drops" and dye_samples(tab) == dye
+}
+
+test "an attempt can be brought back when nothing can be saved" {
+  set_time_limit(120s)
+  tab = open_game()
+  tab.set_storage_full(true)
+  begin_first_dish(tab)
+  tab.click("Start over")
+  expect score(tab) == "0 drops"
+  tab.click("Undo")
+  expect score(tab) == "2 drops"
 }

@@ -126,6 +126,31 @@ pub fn Progress.record(edit self, number: DishNumber, played: Game) {
   }
 }
 
+// Forgets the dish's attempt if it's this game. Any other attempt is another tab's work.
+pub fn Progress.give_up(edit self, number: DishNumber, played: Game) {
+  claim identical(@best, old @best) and @current == number
+  claim every other: DishNumber {
+    is_given_up = other == number and old @game_to_open(number) == played
+    @unfinished.get(other) == if is_given_up { none } else { old @unfinished.get(other) }
+  }
+
+  if @game_to_open(number) == played { _ = @unfinished.swap_remove(number) }
+  @current = number
+}
+
+// Saves an attempt that was given up. A win isn't recorded again, since it could displace a tie.
+pub fn Progress.bring_back(edit self, number: DishNumber, played: Game) {
+  // No win changes, and no attempt is lost, even one that another tab has just begun.
+  claim identical(@best, old @best)
+  claim every other, drops in old @unfinished { @unfinished.get(other) == drops }
+
+  spec is_attempt =
+    played.start == recipes.pour(number) and not played.is_won() and not played.moves.is_empty()
+  claim if is_attempt and not old @unfinished.has(number) { @game_to_open(number) == played }
+
+  if not played.is_won() and not @unfinished.has(number) { @record(number, played) }
+}
+
 // The next dish that isn't solved. The message's dishes all come before the rest.
 pub fn Progress.next_unsolved(self, after: DishNumber) -> DishNumber {
   claim @best_game(result) is none

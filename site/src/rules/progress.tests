@@ -32,6 +32,18 @@ test "an unfinished attempt is opened before the best win, until it's given up" 
   expect progress.game_to_open(2).moves.is_empty()
 }
 
+test "giving up a game and bringing it back leaves everything as it was" {
+  var progress = Progress {}
+  progress.record(1, win(1))
+  played = each(begun(1), win(1, wasted: 1))
+  progress.record(1, played)
+  before = copy progress
+  progress.give_up(1, played)
+  expect progress.game_to_open(1) == win(1)
+  progress.bring_back(1, played)
+  expect progress == before
+}
+
 test "saved drops that don't win aren't a win, and don't keep a real one out" {
   var progress = Progress {}
   progress.best[1] = [SavedDrop { word: "gnu", x: 0, y: 0 }, SavedDrop { word: "zzz", x: 0, y: 0 }]

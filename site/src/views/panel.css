@@ -21,3 +21,6 @@
 
 .tools { display: flex; gap: 0.5rem }
 .tools button { flex: 1 1 auto }
+
+/* This keeps its line while it's empty, so that nothing moves when it appears. */
+#way-back { min-height: 1lh; margin: 0; color: var(--gold) }

@@ -36,7 +36,10 @@ pub view Panel() {
 
 view Tools() {
   <div class="tools">
-    <button disabled={session.game.moves.is_empty()} on.click={session.undo()}>
+    <button
+      disabled={session.game.moves.is_empty() and session.game_set_aside is none}
+      on.click={session.undo()}
+    >
       <Icon name={icons.undo_2}/>"Undo"
     </button>
     <button disabled={session.game.moves.is_empty()} on.click={session.start_over()}>
@@ -52,4 +55,9 @@ view Tools() {
       <Icon name={icons.lightbulb}/>"Hint"
     </button>
   </div>
+  <p id="way-back" role="status">
+    if session.game_set_aside is some(game) {
+      "Undo brings back your {if game.is_won() { "win" } else { "attempt" }}."
+    }
+  </p>
 }

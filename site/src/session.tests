@@ -1,4 +1,4 @@
-import test_tabs { BrowserTab, css, wait }
+import test_tabs { BrowserTab, becomes_true, css, wait }
 import ./player { aim, drop, dye_samples, floats_at, letter_at, open_game, solve_first_dish }
 
 with test_tabs
@@ -151,4 +151,51 @@ test "an attempt can be brought back when nothing can be saved" {
   expect score(tab) == "0 drops"
   tab.click("Undo")
   expect score(tab) == "2 drops"
+}
+
+fn saved_picture(tab: BrowserTab) -> List<u8> {
+  count = tab.downloads().size
+  tab.click("Save the picture")
+  expect becomes_true(10m, () => tab.downloads().size > count)
+  tab.downloads()[count].body
+}
+
+test "the best win can be seen and saved in the middle of an attempt, which is still there after" {
+  set_time_limit(180s)
+  tab = open_game()
+  solve_first_dish(tab)
+  (dye, picture) = (dye_samples(tab), saved_picture(tab))
+  tab.click("Play again")
+  drop(tab, "zip", 0, 0)
+  drop(tab, "gnu", 700, -300)
+  tab.click("See your best")
+  wait(500ms)
+  expect score(tab) == "3 drops" and tab.texts(css("#recipe li")) == ["gnu", "duo", "bee"]
+  expect dye_samples(tab) == dye and saved_picture(tab) == picture
+  tab.click("Watch again")
+  expect not tab.is_visible("Play again")
+
+  if each("button", "reload") == "button" {
+    tab.click("Back to your attempt")
+  } else {
+    tab.reload()
+  }
+
+  wait(500ms)
+  expect score(tab) == "2 drops" and floats_at(tab, 183, -168) == "a target letter"
+  expect tab.texts(css(".done")) == ["N", "G"]
+}
+
+test "only a dish that's been won has a best, and with no attempt it's shown with Play again" {
+  set_time_limit(120s)
+  tab = open_game()
+  expect not tab.is_visible("See your best")
+  solve_first_dish(tab)
+  expect not tab.is_visible("See your best")
+  tab.click("Play again")
+  tab.click("See your best")
+  expect tab.is_visible("Gathered") and score(tab) == "3 drops"
+  expect tab.is_visible("Play again") and not tab.is_visible("Back to your attempt")
+  tab.click("Next dish")
+  expect not tab.is_visible("See your best")
 }

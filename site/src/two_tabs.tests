@@ -14,19 +14,25 @@ const solution: List<(Text, Int, Int)> = [("gnu", 700, -300), ("duo", 500, 500),
 fn headway(game: [Text]) -> Int { game.count(word => word != "zip" and word != "milk") }
 fn is_win(game: [Text]) -> Bool { headway(game) == 3 }
 
-type Step = advance | waste(Text) | undo | start_over | hint | open | reload
+type Step = advance | waste(Text) | undo | start_over | hint | open | reload | look | go_back
 
-data Screen { game: List<Text> = [], offer: List<Text> = [] }
+// A look at the best win outlasts Play again, in case Undo brings that win back.
+data Screen { game: List<Text> = [], offer: List<Text> = [], has_looked: Bool = false }
+
+fn Screen.is_looking(self) -> Bool { @has_looked and is_win(@game) }
+
 data Model { screens: List<Screen>, attempt: List<Text> = [], best: List<Text> = [] }
 
 // A step that's listed more than once is taken more often.
 fn Model.choices(self, who: Int) -> List<Step> {
   screen = @screens[who]
   var steps: List<Step> = [:open, :reload]
+  if screen.is_looking() and not @attempt.is_empty() { return steps + List.filled(4, Step.go_back) }
   if not screen.game.is_empty() { steps += List.filled(3, Step.start_over) }
   if is_win(screen.game) { return steps }
 
   steps += List.filled(8, Step.advance) + [Step.waste("zip"), Step.waste("milk"), Step.hint]
+  if not @best.is_empty() { steps += List.filled(3, Step.look) }
   if not screen.game.is_empty() { steps.push(:undo) }
   if not screen.offer.is_empty() { steps += List.filled(10, Step.undo) }
   steps
@@ -35,7 +41,7 @@ fn Model.choices(self, who: Int) -> List<Step> {
 fn Model.drop(edit self, who: Int, word: Str) {
   game = @screens[who].game + [word]
   for edit screen in @screens { screen.offer = [] }
-  @screens[who].game = game
+  @screens[who] = Screen { game }
   @attempt = if is_win(game) { [] } else { game }
   if is_win(game) and (@best.is_empty() or game.size <= @best.size) { @best = game }
 }
@@ -50,21 +56,24 @@ fn Model.apply(edit self, who: Int, step: Step) {
       @attempt = @screens[who].game
     }
     :undo => {
-      @screens[who] = Screen { game: screen.offer }
+      @screens[who] = Screen { game: screen.offer, has_looked: screen.has_looked }
       if not is_win(screen.offer) { @attempt = screen.offer }
     }
     :start_over => {
-      @screens[who] = Screen { offer: screen.game }
+      @screens[who] = Screen { offer: screen.game, has_looked: screen.has_looked }
       @attempt = []
     }
     :hint => {}
-    :open | :reload => {
+    :look => @screens[who] = Screen { game: @best, has_looked: true }
+    :open | :reload | :go_back => {
       @screens[who] = Screen { game: if @attempt.is_empty() { @best } else { @attempt } }
     }
   }
 
   if @attempt.is_empty() { return }
-  for edit other in @screens { other = Screen { game: @attempt } }
+  for edit other in @screens {
+    if not other.is_looking() { other = Screen { game: @attempt } }
+  }
 }
 
 fn act(tab: BrowserTab, screen: Screen, step: Step) {
@@ -79,6 +88,8 @@ fn act(tab: BrowserTab, screen: Screen, step: Step) {
     :hint => tab.click("Hint")
     :open => tab.click(css("#message li:nth-child(1) button"))
     :reload => tab.reload()
+    :look => tab.click("See your best")
+    :go_back => tab.click("Back to your attempt")
   }
 
   wait(100ms)
@@ -86,8 +97,13 @@ fn act(tab: BrowserTab, screen: Screen, step: Step) {
 
 fn Model.expect_shown(self, tab: BrowserTab, screen: Screen) {
   expect tab.texts(css("#score strong")) == [screen.game.size.with_noun("drop", "drops")]
+
+  // A saved win is always a press away, and so is a saved attempt.
+  expect tab.is_visible("See your best") == (not @best.is_empty() and not is_win(screen.game))
   if is_win(screen.game) {
     expect tab.texts(css("#recipe li")) == screen.game
+    way_on = if @attempt.is_empty() { "Play again" } else { "Back to your attempt" }
+    expect tab.texts(css(".keepsakes button")) == ["Save the picture", "Watch again", way_on]
     return
   }
 

@@ -23,7 +23,10 @@ be beaten. A solved dish can be watched again, or saved as a PNG. Progress is ke
 and a browser that's killed may lose the latest drops.
 
 After Start over or Play again, Undo brings back the whole game, and the panel says so. The offer
-ends at the next drop on that dish, in any tab, or when you open a dish or reload.
+ends at the next drop on that dish, in any tab, or when you open a dish, see your best or reload.
+
+While you try to beat a win, See your best shows it, and Back to your attempt opens the attempt as
+it's saved just then. Looking changes nothing, and another tab's drops don't interrupt it.
 
 ## The rules it keeps
 
@@ -75,7 +78,8 @@ These are **only tested**:
 - An old save's 20 wins are still wins, in the rules and in the page. The whole word list, the first
   200 dishes and about 2,000 drops are pinned too.
 - The same drops leave the same picture, dye is shed along a letter's way, and Undo puts it back.
-- A tab plays the attempt that's saved for its dish, so it follows another tab's drops there.
+- A tab plays the attempt that's saved for its dish, so it follows another tab's drops there, unless
+  it's looking at the best win. A look changes no saved win or attempt.
 - Undo after Start over or Play again puts back the game and its dye, for just as long as it's on
   offer. Random play in two tabs is compared with a model of what each shows and what's saved.
 - All that the page shows and does: the drawing, the word finder, the score, the shelf, saving, and
@@ -100,6 +104,7 @@ These are **only tested**:
 - Each dish keeps one win: the shortest, or the later of two that tie.
 - The offer to undo Start over also ends if another tab saves an attempt there by its own Undo, since
   this tab then follows that attempt.
+- See your best isn't offered while a winning drop's letters are still moving.
 - A dish that has both a win and an attempt opens at the attempt. Its letters are in place at once,
   and its dye takes some seconds to catch up.
 - SLEEPING is a target, but isn't in the list.

@@ -17,9 +17,19 @@ pub var scene = Scene(@game.start)
 // Recording a win keeps it only if it's recorded under the number of the dish that it was won on.
 tested claim @game.start == recipes.pour(@number)
 
+pub live best = saving.kept.best_game(@number)
+pub live has_saved_attempt = saving.kept.unfinished.has(@number)
+
+// The player has asked to see their best win, which stays even if the dish has an attempt.
+pub var is_seeing_best = false
+
 // Saving this game replaces the dish's saved attempt, so that has to be the one that's being
-// played.
-tested claim if saving.kept.unfinished.has(@number) { @game == saving.kept.game_to_open(@number) }
+// played. A win takes no drops, so looking at one saves nothing.
+tested claim if @is_seeing_best {
+  @game.is_won()
+} else if @has_saved_attempt {
+  @game == saving.kept.game_to_open(@number)
+}
 
 // How far the clock has got toward the scene's next tick, from 0 to 1.
 pub var between_ticks = 0.0
@@ -67,15 +77,15 @@ task find_par {
 
 // Another tab may play this dish too. An attempt that ends there stays here, where it does no harm.
 task follow_other_tabs {
+  run while @has_saved_attempt and not @is_seeing_best
   restart on saving.kept
 
-  if saving.kept.unfinished.has(@number) and saving.kept.game_to_open(@number) != @game {
-    show(@number)
-  }
+  attempt = saving.kept.game_to_open(@number)
+  if attempt != @game { show(attempt) }
 }
 
 // What Start over or Play again cleared away, for as long as Undo can bring it back.
-data SetAside { game: Game, scene: Scene, mode: Mode }
+data SetAside { game: Game, scene: Scene, mode: Mode, is_seeing_best: Bool }
 
 var set_aside: SetAside? = none
 pub live game_set_aside = copy @set_aside?.game
@@ -91,16 +101,22 @@ task forget_set_aside {
 }
 
 pub fn open(chosen: DishNumber) {
-  show(chosen)
+  @number = chosen
+  show(saving.kept.game_to_open(chosen))
   saving.set_current(chosen)
 }
 
-fn show(chosen: DishNumber) {
-  @number = chosen
-  @game = saving.kept.game_to_open(chosen)
+pub fn see_best() {
+  show(@best else return)
+  @is_seeing_best = true
+}
+
+fn show(take shown: Game) {
+  @game = shown
   @scene = Scene(@game.start)
   @dye_version += 1
   @mode = mode_for(@game)
+  @is_seeing_best = false
   @set_aside = none
   soap.clear()
 }
@@ -131,9 +147,10 @@ fn take_back_drop() {
 
 pub fn start_over() {
   saving.give_up(@number, @game)
-  @set_aside = SetAside { game: @game, scene: @scene, mode: @mode }
+  @set_aside = SetAside { game: @game, scene: @scene, mode: @mode, is_seeing_best: @is_seeing_best }
   @game = Game(@game.start)
   @mode = :playing
+  @is_seeing_best = false
   rewind(0)
   soap.clear()
 }
@@ -142,6 +159,7 @@ fn bring_back(take earlier: SetAside) {
   @game = earlier.game
   @scene = earlier.scene
   @mode = earlier.mode
+  @is_seeing_best = earlier.is_seeing_best
   @dye_version += 1
   soap.clear()
   saving.bring_back(@number, @game)

@@ -199,3 +199,85 @@ test "only a dish that's been won has a best, and with no attempt it's shown wit
   tab.click("Next dish")
   expect not tab.is_visible("See your best")
 }
+
+// This leaves the tab on an attempt of one drop, at a dish that it has won in three.
+fn open_rematch() -> BrowserTab {
+  tab = open_game()
+  solve_first_dish(tab)
+  tab.click("Play again")
+  drop(tab, "zip", 0, 0)
+  tab
+}
+
+test "another tab's drops leave the best win showing, and going back opens them" {
+  set_time_limit(120s)
+  (tab, other) = (open_rematch(), open_game())
+  tab.click("See your best")
+  drop(other, "gnu", 700, -300)
+  expect tab.texts(css("#recipe li")) == ["gnu", "duo", "bee"]
+  tab.click("Back to your attempt")
+  expect score(tab) == "2 drops" and tab.texts(css(".done")) == ["N", "G"]
+}
+
+test "bringing back a win doesn't displace a later one that ties with it" {
+  set_time_limit(120s)
+  (tab, other) = (open_rematch(), open_game())
+  tab.click("See your best")
+  other.click("Undo")
+  drop(other, "bee", -900, 300)
+  begin_first_dish(other)
+  expect other.texts(css("#recipe li")) == ["bee", "gnu", "duo"]
+  kept = other.stored(:local, "progress")
+  tab.click("Play again")
+  tab.click("Undo")
+  expect tab.texts(css("#recipe li")) == ["gnu", "duo", "bee"]
+  expect tab.stored(:local, "progress") == kept
+}
+
+test "a first win doesn't offer See your best while its letters are still moving" {
+  set_time_limit(120s)
+  tab = open_game(is_animated: true)
+  solve_first_dish(tab)
+  expect tab.is_visible("Hint") and not tab.is_visible("See your best")
+  tab.click("Start over")
+  expect tab.is_visible("See your best") and tab.is_visible("Undo brings back your win.")
+}
+
+fn tab_to(tab: BrowserTab, target: Str) {
+  for _ in 0..40 {
+    if not tab.is_focused(target) { tab.press("tab") }
+  }
+
+  expect tab.is_focused(target)
+}
+
+test "the keys go to the best win and back, even if one is held" {
+  set_time_limit(120s)
+  key = each("enter", "space")
+  tab = open_rematch()
+  for (button, drops) in [("See your best", "3 drops"), ("Back to your attempt", "1 drop")] {
+    tab_to(tab, button)
+    tab.key_down(key)
+    wait(500ms)
+    tab.key_repeat(key)
+    tab.key_up(key)
+    expect score(tab) == drops
+  }
+
+  tab.press("g")
+  expect tab.value("Soap word") == "g"
+}
+
+test "the ways to the best win and back fit a phone, and the win is brought into view" {
+  set_time_limit(120s)
+  tab = open_rematch()
+  tab.resize(each(320, 390), 700)
+  tab.click("See your best")
+  wait(500ms)
+  expect tab.is_visible("Back to your attempt") and not tab.overflows_horizontally(css("html"))
+  expect tab.bounding_box(css("#dish")).y >= 0.0
+  tab.click("Back to your attempt")
+  tab.click("Start over")
+  expect not tab.overflows_horizontally(css("html"))
+  expect not tab.bounding_box("See your best").overlaps(tab.bounding_box(css("#way-back")))
+}

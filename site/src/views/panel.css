@@ -22,5 +22,7 @@
 .tools { display: flex; gap: 0.5rem }
 .tools button { flex: 1 1 auto }
 
+.ways-back { display: flex; align-items: start; gap: 0.5rem }
+
 /* This keeps its line while it's empty, so that nothing moves when it appears. */
-#way-back { min-height: 1lh; margin: 0; color: var(--gold) }
+#way-back { flex: 1; min-height: 1lh; margin: 0; color: var(--gold) }

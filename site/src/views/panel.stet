@@ -30,6 +30,7 @@ pub view Panel() {
       <Goal/>
       <WordBox/>
       <Tools/>
+      <WaysBack/>
     }
   </section>
 }
@@ -55,9 +56,25 @@ view Tools() {
       <Icon name={icons.lightbulb}/>"Hint"
     </button>
   </div>
-  <p id="way-back" role="status">
-    if session.game_set_aside is some(game) {
-      "Undo brings back your {if game.is_won() { "win" } else { "attempt" }}."
+}
+
+view WaysBack() {
+  <div class="ways-back">
+    <p id="way-back" role="status">
+      if session.game_set_aside is some(game) {
+        "Undo brings back your {if game.is_won() { "win" } else { "attempt" }}."
+      }
+    </p>
+    // A winning drop is saved before its letters land, and this shouldn't give that away.
+    if session.best is not none and not session.game.is_won() {
+      <button
+        on.click={
+          session.see_best()
+          Window.scroll_into_view("top")
+        }
+      >
+        <Icon name={icons.trophy}/>"See your best"
+      </button>
     }
-  </p>
+  </div>
 }

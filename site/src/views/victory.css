@@ -21,13 +21,14 @@
 .soap[aria-current="true"] { background: #fbe3a0 }
 
 .victory > .keepsakes {
-  display: grid;
-  grid-template-columns: 1fr 1fr;
+  display: flex;
+  flex-wrap: wrap;
   gap: 0.5rem;
   margin: 0.8rem 0;
 }
 
-.save { grid-column: 1 / -1 }
+.keepsakes button { flex: 1; min-width: max-content }
+.keepsakes .save { flex-basis: 100% }
 
 blockquote {
   padding: 0;

@@ -51,7 +51,13 @@ view Keepsakes() {
       "Save the picture"
     </button>
     <button on.click={session.watch_again()}><Icon name={icons.play}/>"Watch again"</button>
-    <button on.click={session.start_over()}><Icon name={icons.rotate_ccw}/>"Play again"</button>
+    if session.is_seeing_best and session.has_saved_attempt {
+      <button on.click={session.open(session.number)}>
+        <Icon name={icons.arrow_left}/>"Back to your attempt"
+      </button>
+    } else {
+      <button on.click={session.start_over()}><Icon name={icons.rotate_ccw}/>"Play again"</button>
+    }
   </div>
   if @has_failed {
     <p role="alert">"This browser couldn't make the picture."</p>

@@ -1,4 +1,4 @@
-import ./samples { word }
+import ./samples { at, word }
 
 test "the first dishes spell the message" {
   expect List.filled_by(12, i => pour(i + 1).target).join(" ")
@@ -13,6 +13,24 @@ test "every dish has strays to clear and letters to gather" {
     expect strays.count(it => dish.ring.holds(it.at)) >= 2
     expect dish.target.bytes.all(letter => dish.held(letter) == 0)
   }
+}
+
+test "SLEEPING pushes each letter of dish 11's target, and no stray" {
+  start = pour(11)
+  var dish = copy start
+  trails = dish.drop(word("sleeping"), at(0, 0))
+  for i, floater in start.floaters {
+    pushes = match floater.letter {
+      'e' => 2
+      's' | 'l' | 'p' | 'i' | 'n' | 'g' => 1
+      else => 0
+    }
+
+    expect trails[i].stops.size == pushes and (dish.floaters[i] == floater) == (pushes == 0)
+  }
+
+  expect dish.floaters.first_where(it => it.letter == 's')?.at == at(-8, -849)
+  expect dish.floaters.first_where(it => it.letter == 'p')?.at == at(-663, -30)
 }
 
 test "any number has a dish" (number: DishNumber) { expect pour(number).target.size >= 3 }

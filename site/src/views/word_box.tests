@@ -84,3 +84,15 @@ test "Enter never swaps a whole word, however it got into the field" {
   tab.press_in("Soap word", "enter")
   expect tab.value("Soap word") == word and tab.is_focused(css("#dish"))
 }
+
+test "dish 11 takes its own target" {
+  set_time_limit(120s)
+  tab = open_game()
+  tab.click(css("#message li:nth-child(11) button"))
+  tab.type("Soap word", "SLEEPINGS")
+  expect prompt_of(tab) == "That isn't in the word list."
+  drop(tab, "SLEEPING", 0, 0)
+  expect tab.texts(css("#score")) == ["1 drop · par 8"]
+  expect floats_at(tab, -8, -849) == "a target letter"
+  expect floats_at(tab, -663, -30) == "a target letter"
+}

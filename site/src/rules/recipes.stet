@@ -4,7 +4,7 @@ import random { Rng }
 import ./dish { Dish, Floater, strays_can_be_moved }
 import ./geometry { Point, Ring, RingRadius }
 import ./push
-import ./words { Letter }
+import ./words { Letter, Word }
 
 pub type DishNumber = Int where it >= 1
 
@@ -14,26 +14,37 @@ pub const message: List<Text> = [
   "color", "swirling", "across", "this", "sleeping", "moon",
 ]
 
+// The page won't build if one of these can't be dropped.
+const message_words: List<Word> = message.map(listed)
+
+fn listed(text: Text) -> Word { words.find(text) else panic("{text} isn't in the word list") }
+
 const most_strays = 8
 
 pub fn pour(number: DishNumber) -> Dish {
   claim not result.is_solved() and strays_can_be_moved(result)
 
+  // Every dish's target is a word that can be dropped.
+  claim words.find(result.target) is not none
+
   var rng = random.new(number)
   loop {
-    target = message.get(number - 1) else any_target(edit rng)
+    target = message_words.get(number - 1) else any_target(edit rng)
     stray_count = min(2 + number / 2, most_strays)
-    dish = scatter(target, stray_count, is_centered: number <= 2, edit rng) else continue
+    dish = scatter(target.text, stray_count, is_centered: number <= 2, edit rng) else continue
     if not dish.is_solved() and dish.can_move_every_stray() { return dish }
   }
 }
 
-fn any_target(edit rng: Rng) -> Text {
-  rng.choice(words.all.filter(word => 5 <= word.size <= 7)) else panic("the list has such words")
+fn any_target(edit rng: Rng) -> Word {
+  fitting = words.all.filter(word => 5 <= word.size <= 7)
+  listed(rng.choice(fitting) else panic("the list has such words"))
 }
 
 // Returns none if there are too few fair strays, or if the letters didn't find room.
 fn scatter(target: Str, stray_count: Int, is_centered: Bool, edit rng: Rng) -> Dish? {
+  claim if result is some(dish) { dish.target == target }
+
   strays = try choose_strays(target, stray_count, edit rng)
   ring = choose_ring(target, is_centered, edit rng)
   var floaters = List<Floater>()

@@ -32,7 +32,8 @@ it's saved just then. Looking changes nothing, and another tab's drops don't int
 
 These are **proved**, in site/src/rules. The dish's radius is 1000 units, and a letter's is 62.
 
-- Only a word from the built-in list can be dropped, and only on the milk.
+- Only a word from the built-in list can be dropped, and only on the milk. Every dish's target is
+  in that list.
 - A letter that isn't in the dropped word doesn't move. One that is gets exactly one push for each
   time it appears, and no push brings it nearer to the soap.
 - If its landing place is free, a pushed letter goes straight away from the soap by its whole
@@ -107,7 +108,6 @@ These are **only tested**:
 - See your best isn't offered while a winning drop's letters are still moving.
 - A dish that has both a win and an attempt opens at the attempt. Its letters are in place at once,
   and its dye takes some seconds to catch up.
-- SLEEPING is a target, but isn't in the list.
 
 A saved game is only its drops. So changing the word list, how dishes are poured or how letters are
 pushed can turn people's wins back into unsolved dishes. The tests in rules/old_saves.tests fail at

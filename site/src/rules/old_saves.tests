@@ -13,6 +13,9 @@ import ./words
 // What the first release saved for someone who had won 20 dishes and begun the next.
 pub const old_save: [u8] = embed "saved_progress.json"
 
+// The list as it was in the first release, which had no SLEEPING.
+const first_words: List<Text> = words.all.filter(text => text != "sleeping")
+
 fn fingerprint(text: Str) -> Text { codec.hex(sha256.sha256(text)[..8]) }
 
 fn layout(played: Game) -> Text {
@@ -34,7 +37,8 @@ test "an attempt in an old save goes on from where it was" {
 }
 
 test "the list still has every word that someone may have dropped" {
-  expect (words.all.size, fingerprint(words.all.join(" "))) == (4146, "ee3e224d72b9f838")
+  expect (first_words.size, fingerprint(first_words.join(" "))) == (4146, "ee3e224d72b9f838")
+  expect words.all.has("sleeping")
 }
 
 test "each dish still has its target, its ring and its letters" {
@@ -56,7 +60,7 @@ test "pushes still end where they did, in the open and in a crowd" {
     for i in 0..64 {
       turn = number * 8 + i / 8
       soap = at(turn * 389 % 1400 - 700, turn * 617 % 1400 - 700)
-      text = words.all[(number * 64 + i) * 211 % words.all.size]
+      text = first_words[(number * 64 + i) * 211 % first_words.size]
       expect played.play(Drop { word: word(text), at: soap })
       seen += "{layout(played)}\n"
     }

@@ -213,7 +213,7 @@ shovel show shower shown shrimp shrink shrub shrug shuffle shun shush shut shy s
 sieve sift sigh sight sign signal silence silent silk silky sill silly silo silt silver simmer
 simple sin since sing singer single sink sip sir siren sister sit site six sixteen sixth sixty size
 sizzle skate sketch skew ski skid skiff skill skim skin skip skirt skull skunk sky skylark slab slam
-slap slat slate sled sleek sleep sleepless sleepy sleet sleeve sleigh slice slid slide slight slim
+slap slat slate sled sleek sleep sleeping sleepless sleepy sleet sleeve sleigh slice slid slide slight slim
 slime sling slip slipper slit slop slope slosh slot sloth slow slowly slug slum slurp slush sly
 slyly small smart smash smell smile smog smoke smooth smudge smug snack snag snail snake snap sneak
 sneeze sniff snip snob snooze snore snorkel snout snow snowball snowdrop snowflake snowy snub snug

@@ -48,12 +48,13 @@ These are **proved**, in site/src/rules. The dish's radius is 1000 units, and a 
   shapes.stet, which shares no arithmetic or constant with the code.
 - Each move in a game is its word's pushes, away from the place of its drop, on the dish that the
   move before it left. A drop makes the very move that was forecast for it, and a solved dish takes
-  no more. Undo takes back the last move and nothing else.
+  no more. Undoing a drop takes back the last move and nothing else.
 - Recording a win keeps it, unless that dish has a shorter one, which it never replaces. An
   unfinished game changes no best win, and no other dish gains or loses a win or an attempt.
-- Giving up a game, as Start over and Play again do, removes the saved attempt only if it's that very
-  game. Bringing an attempt back saves that very game, unless another has been saved there since.
-  Neither changes a saved win, or any other attempt.
+- Giving up a game removes the saved attempt just when it's that very game. Bringing an attempt back
+  saves that very game, unless another has been saved there since, and bringing a win back saves
+  nothing. Neither changes a saved win, or any other attempt. That Start over, Play again and Undo
+  use these is only tested.
 - A recorded win or attempt reads back as the very same game, and saved drops count as a win only if
   playing them solves that dish. This stops at the record. Its trip through JSON and the browser's
   storage, and that the page records a game under its own dish's number, are only tested.
@@ -105,6 +106,8 @@ These are **only tested**:
 - Each dish keeps one win: the shortest, or the later of two that tie.
 - The offer to undo Start over also ends if another tab saves an attempt there by its own Undo, since
   this tab then follows that attempt.
+- An attempt that another tab has won or given up stays on show here, but is no longer saved. So See
+  your best has no way back to it.
 - See your best isn't offered while a winning drop's letters are still moving.
 - A dish that has both a win and an attempt opens at the attempt. Its letters are in place at once,
   and its dye takes some seconds to catch up.
@@ -121,6 +124,7 @@ In site/src:
   only for the proofs.
 - art/ turns moves into marbled dye, paint and notes. Dye is kept as outlines that currents stretch.
 - session.stet, soap.stet, aiming.stet, saving.stet and speaker.stet hold the page's state.
+  two_tabs.tests has a plain model of it.
 - views/ draws it.
 
 The page uses Stet's look, icons and combobox. It leaves out extra/undo, since a game already keeps

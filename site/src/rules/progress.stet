@@ -144,6 +144,10 @@ pub fn Progress.bring_back(edit self, number: DishNumber, played: Game) {
   claim identical(@best, old @best)
   claim every other, drops in old @unfinished { @unfinished.get(other) == drops }
 
+  // Only this dish can gain an attempt, and a win doesn't become one.
+  claim every other, _ in @unfinished { other == number or (old @unfinished).has(other) }
+  claim if played.is_won() { identical(self, old self) }
+
   spec is_attempt =
     played.start == recipes.pour(number) and not played.is_won() and not played.moves.is_empty()
   claim if is_attempt and not old @unfinished.has(number) { @game_to_open(number) == played }

@@ -28,6 +28,28 @@ ends at the next drop on that dish, in any tab, or when you open a dish, see you
 While you try to beat a win, See your best shows it, and Back to your attempt opens the attempt as
 it's saved just then. Looking changes nothing, and another tab's drops don't interrupt it.
 
+## Word chain
+
+Every dish can be played in two ways. In free play, where a newcomer starts, any listed word will do
+at any time. Word chain has the same dishes, pushes and ring, but each word limits the next.
+
+- The first word is any listed word. Each later one must begin with the last letter of the one before.
+- No word is used twice in a game. Undo frees the word that it takes back.
+- When no unused word begins with that letter, any unused word may come next.
+- A word that pushes nothing still counts, and carries the chain on.
+
+The panel shows the chain so far and the letter to come, and offers only words that may be dropped.
+A word that breaks the chain has no arrows and can't be dropped, and the panel says why. A chain has
+its own hints and its own par. A hint may be a long word, or push nothing to reach a better letter.
+
+You can switch at any time, which opens the same dish in the other way. A reload keeps the way last
+chosen, and another tab's switch doesn't switch this one.
+
+Each way keeps its own attempts and best wins, and saves from before Word chain belong to free play.
+A win counts only for the way that it was played in. Start over and its Undo, See your best,
+following another tab, the shelf, Next dish and the whole message all go by the way that's on. The
+saved picture of a chain says "Word chain". A saved chain is read only as far as it keeps the rules.
+
 ## The rules it keeps
 
 These are **proved**, in site/src/rules. The dish's radius is 1000 units, and a letter's is 62.

@@ -51,9 +51,13 @@ span.milk {
 
 .word { color: var(--milk); font: bold 1.35rem var(--font-heading) }
 .blank { color: var(--muted-foreground); letter-spacing: 0.2em }
-small { color: var(--muted-foreground) }
+small { color: var(--muted-foreground); text-align: center }
+.count { white-space: nowrap }
 
+/* On a phone a caption is wider than its picture, so it gets most of the gap too. */
 @media (max-width: 820px) {
-  ol { grid-template-columns: repeat(3, minmax(0, 1fr)); column-gap: 1.5rem; padding: 0 0.3rem }
+  ol { grid-template-columns: repeat(3, minmax(0, 1fr)); column-gap: 0.3rem; margin-inline: -0.3rem }
+  .milk { width: calc(100% - 1.2rem) }
   .word { font-size: 1.15rem }
+  small { font-size: 0.78rem }
 }

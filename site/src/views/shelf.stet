@@ -43,7 +43,10 @@ view Saucer(number: DishNumber) {
       if @won is some(game) {
         <Picture game={game} key={@drops}/>
         <span class="word">{game.start.target}</span>
-        <small>"Dish {number} · {game.moves.size.with_noun("drop", "drops")}"</small>
+        <small>
+          "Dish {number} · "
+          <span class="count">{game.moves.size.with_noun("drop", "drops")}</span>
+        </small>
       } else {
         <span class="milk" aria-hidden="true">{number}</span>
         <span class="word blank" aria-hidden="true">{blanks(number)}</span>

@@ -1,5 +1,6 @@
-import test_tabs { BrowserTab, TestColor, becomes_true, css, wait }
+import test_tabs { BoundingBox, BrowserTab, TestColor, becomes_true, css, wait }
 import ../player { drop, dye_samples, open_game, solve_first_dish }
+import ../rules/old_saves { old_save }
 
 with test_tabs
 
@@ -94,4 +95,26 @@ test "two tabs don't undo each other's progress" {
   expect second.texts(css("#message .word"))[0] == "one"
   open_dish(first, 2)
   expect first.has_text(css("#score"), "2 drops")
+}
+
+fn middle_of(box: BoundingBox) -> F64 { box.x + box.width / 2.0 }
+
+test "on a phone a win's caption is centered, on one line or else broken before its count" {
+  set_time_limit(120s)
+  tab = open_game()
+  tab.store(:local, "progress", old_save.utf8_lossy())
+  width = each(280, 320, 360)
+  tab.resize(width, 700)
+  wait(300ms)
+  line = tab.bounding_box(css("#extras li:last-child small")).height
+  pictures = tab.bounding_boxes(css("#message .milk"))
+  counts = tab.bounding_boxes(css("#message .count"))
+  expect counts.size == 12
+  for i, caption in tab.bounding_boxes(css("#message small")) {
+    expect caption.x >= 0.0 and caption.x + caption.width <= F64(width)
+    is_broken = caption.height > 1.5 * line
+    expect counts[i].height < 1.5 * line and not (is_broken and width == 360)
+    expect (middle_of(if is_broken { counts[i] } else { caption }) - middle_of(pictures[i])).abs()
+      < 1.0
+  }
 }

@@ -1,4 +1,5 @@
 // One attempt at a dish, which remembers every drop so that it can be undone or shown again.
+import ./chain { Refusal, Way }
 import ./dish { Dish, Trail, was_dropped }
 import ./geometry { Point }
 import ./words { Word }
@@ -8,7 +9,7 @@ pub data Drop { word: Word, at: Point }
 // A drop, and what came of it.
 pub data Move { drop: Drop, trails: List<Trail>, after: Dish }
 
-pub type Game { pub readonly start: Dish, pub readonly moves: List<Move> }
+pub type Game { pub readonly start: Dish, pub readonly way: Way, pub readonly moves: List<Move> }
   // A solved dish is left alone, so only the last move can be a winning one.
   claim every i in 1..@moves.size { not @moves[i - 1].after.is_solved() }
   // Each move is what its drop did to the dish that the one before it left.
@@ -21,7 +22,7 @@ pub type Game { pub readonly start: Dish, pub readonly moves: List<Move> }
   }
   claim @moves.is_empty() or not @start.is_solved()
 
-pub fn Game.new(take start: Dish) -> Game { Game { start, moves: [] } }
+pub fn Game.new(take start: Dish, way: Way = :free) -> Game { Game { start, way, moves: [] } }
 
 // The dish as it was after this many moves.
 pub fn Game.dish_after(self, count: Int) -> read Dish {
@@ -40,12 +41,20 @@ pub fn Game.is_won(self) -> Bool { @dish().is_solved() }
 
 pub fn Game.drops(self) -> List<Drop> { @moves.map(move => move.drop) }
 
+pub fn Game.words(self) -> List<Text> { @moves.map(move => move.drop.word.text) }
+
+// Why this word would break the chain. Free play refuses none.
+pub fn Game.refusal(self, word: Word) -> Refusal? {
+  if @way == :free { none } else { chain.refusal(@words(), word.text) }
+}
+
 // The move that a drop would make, without making it.
 pub fn Game.try_out(self, drop: Drop) -> Move? {
-  claim (result is not none) == (drop.at.is_on_milk() and not @is_won())
+  claim (result is not none)
+    == (drop.at.is_on_milk() and not @is_won() and @refusal(drop.word) is none)
   claim if result is some(move) { move.drop == drop and follows(@dish(), move) }
 
-  if @is_won() or not drop.at.is_on_milk() { return none }
+  if @is_won() or not drop.at.is_on_milk() or @refusal(drop.word) is not none { return none }
   outcome(@dish(), drop)
 }
 
@@ -62,12 +71,13 @@ spec fn follows(before: Dish, move: Move) -> Bool {
     and was_dropped(before, move.drop.word, move.drop.at, move.trails, move.after)
 }
 
-// Returns false, and changes nothing, if the soap misses the milk or the dish is already solved.
+// Returns false, and changes nothing, if the soap misses the milk, the dish is already solved or
+// the word breaks the chain.
 pub fn Game.play(edit self, drop: Drop) -> Bool {
-  claim result == (drop.at.is_on_milk() and not old @is_won())
+  claim result == (drop.at.is_on_milk() and not old @is_won() and old @refusal(drop.word) is none)
   claim if result { @drops() == old @drops() + [drop] } else { identical(self, old self) }
 
-  claim @start == old @start and @moves[..old @moves.size] == old @moves
+  claim @start == old @start and @way == old @way and @moves[..old @moves.size] == old @moves
   claim if result { follows(old @dish(), @moves[@moves.size - 1]) }
 
   // The forecast is never wrong.
@@ -80,23 +90,25 @@ pub fn Game.play(edit self, drop: Drop) -> Bool {
 // Takes back the last drop, and returns it.
 pub fn Game.undo(edit self) -> Drop? {
   claim result == old @drops().last()
-  claim @start == old @start and @moves == (old @moves)[..max((old @moves).size - 1, 0)]
+  claim @start == old @start and @way == old @way
+  claim @moves == (old @moves)[..max((old @moves).size - 1, 0)]
 
   @moves.pop()?.drop
 }
 
 // The game that these drops make. It stops at the first one that can't be played.
-pub fn replay(start: Dish, drops: [Drop]) -> Game {
+pub fn replay(start: Dish, drops: [Drop], way: Way = :free) -> Game {
   claim result.start == start
+    and result.way == way
     and result.moves.size <= drops.size
     and result.drops() == drops[..result.moves.size]
   claim if drops.get(result.moves.size) is some(next) {
-    result.is_won() or not next.at.is_on_milk()
+    result.is_won() or not next.at.is_on_milk() or result.refusal(next.word) is not none
   }
 
-  var game = Game(start)
+  var game = Game(start, way)
   for done, drop in drops {
-    invariant game.start == start and game.drops() == drops[..done]
+    invariant game.start == start and game.way == way and game.drops() == drops[..done]
 
     if not game.play(drop) { break }
   }

@@ -1,6 +1,7 @@
 // Small dishes that are laid out by hand, for the tests of other files.
 import random
 import ./dish { Dish, Floater }
+import ./game { Drop, Game }
 import ./geometry { Coordinate, Point, Ring }
 import ./recipes { DishNumber }
 import ./words { Letter, Word }
@@ -24,6 +25,22 @@ pub fn moo() -> Dish {
   dish_of("moo", [
     floater('m', 0, -200), floater('o', -450, 0), floater('o', 0, 0), floater('k', 0, 200),
   ])
+}
+
+// Where the tests drop each word in the first dish. GNU, DUO, BEE wins it, and so does the chain
+// GRUNT, TOUR, REEF.
+pub table place_for(text: Str) -> Point {
+  "grunt" or "gnu" => at(700, -300)
+  "tour" or "duo" => at(500, 500)
+  "reef" or "bee" => at(-900, 300)
+  else => at(0, 0)
+}
+
+pub fn drop_of(text: Str) -> Drop { Drop { word: word(text), at: place_for(text) } }
+
+// A chain in the first dish, as far as these words can be played.
+pub fn chain_of(texts: [Str]) -> Game {
+  game.replay(recipes.pour(1), texts.map(text => drop_of(text)), way: :chain)
 }
 
 // The tightest corner that a search could find for a letter, here the stray K, in a full dish.

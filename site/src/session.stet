@@ -11,13 +11,13 @@ import ./soap
 import ./speaker
 
 pub var number = saving.kept.current
-pub var game = saving.kept.game_to_open(@number)
+pub var game = saving.kept.game_to_open(@number, :free)
 pub var scene = Scene(@game.start)
 
 // Recording a win keeps it only if it's recorded under the number of the dish that it was won on.
 tested claim @game.start == recipes.pour(@number)
 
-pub live best = saving.kept.best_game(@number)
+pub live best = saving.kept.best_game(@number, :free)
 pub live has_saved_attempt = saving.kept.unfinished.has(@number)
 
 // The player has asked to see their best win, which stays even if the dish has an attempt.
@@ -28,7 +28,7 @@ pub var is_seeing_best = false
 tested claim if @is_seeing_best {
   @game.is_won()
 } else if @has_saved_attempt {
-  @game == saving.kept.game_to_open(@number)
+  @game == saving.kept.game_to_open(@number, :free)
 }
 
 // How far the clock has got toward the scene's next tick, from 0 to 1.
@@ -80,7 +80,7 @@ task follow_other_tabs {
   run while @has_saved_attempt and not @is_seeing_best
   restart on saving.kept
 
-  attempt = saving.kept.game_to_open(@number)
+  attempt = saving.kept.game_to_open(@number, :free)
   if attempt != @game { show(attempt) }
 }
 
@@ -102,7 +102,7 @@ task forget_set_aside {
 
 pub fn open(chosen: DishNumber) {
   @number = chosen
-  show(saving.kept.game_to_open(chosen))
+  show(saving.kept.game_to_open(chosen, :free))
   saving.set_current(chosen)
 }
 
@@ -121,7 +121,7 @@ fn show(take shown: Game) {
   soap.clear()
 }
 
-pub fn open_next() { open(saving.kept.next_unsolved(@number)) }
+pub fn open_next() { open(saving.kept.next_unsolved(@number, :free)) }
 
 pub fn drop_at(at: Point) {
   word = soap.word else return

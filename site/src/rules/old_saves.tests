@@ -24,15 +24,18 @@ fn layout(played: Game) -> Text {
 
 test "every win in an old save is still a win, with its last drop" {
   kept = json.decode<Progress>(old_save.utf8_lossy())
-  expect kept.best.size == 20 and kept.next_unsolved(1) == 21
-  for number, drops in kept.best { expect kept.best_game(number)?.moves.size == drops.size }
-  expect kept.best_game(3)?.drops().map(drop => drop.word.text)
+  expect kept.best.size == 20 and kept.next_unsolved(1, :free) == 21
+  for number, drops in kept.best {
+    expect kept.best_game(number, :free)?.moves.size == drops.size
+  }
+
+  expect kept.best_game(3, :free)?.drops().map(drop => drop.word.text)
     == ["axis", "wow", "all", "lax", "eel"]
 }
 
 test "an attempt in an old save goes on from where it was" {
   kept = json.decode<Progress>(old_save.utf8_lossy())
-  played = kept.game_to_open(kept.current)
+  played = kept.game_to_open(kept.current, :free)
   expect played.moves.size == 2 and fingerprint(layout(played)) == "887c16e396d27aef"
 }
 

@@ -1,6 +1,7 @@
 // What's kept between visits. Only drops are saved, and they're played again by the rules when
 // they're read, so nothing that's in storage can pass for a win that isn't one.
 import json { Json }
+import ./chain { Way }
 import ./game { Drop, Game }
 import ./geometry { Coordinate, Point }
 import ./recipes { DishNumber }
@@ -9,6 +10,8 @@ import ./words
 pub data SavedDrop { word: Text, x: Coordinate, y: Coordinate }
 pub SavedDrop is Json
 
+// Each way has one of these. Which way that is isn't saved in it, so an altered save can't have its
+// chains read by the rules of free play.
 pub data Progress {
   current: DishNumber = 1,
   unfinished: Map<DishNumber, List<SavedDrop>> = Map(),
@@ -32,13 +35,14 @@ spec fn is_read_from(played: Game, drops: [SavedDrop]) -> Bool {
     and if drops.get(played.moves.size) is some(next) {
       played.is_won()
         or not words.all.has(next.word)
+        or (played.way == :chain and chain.refusal(played.words(), next.word) is not none)
         or not Point { x: next.x, y: next.y }.is_on_milk()
     }
 }
 
 // Whatever was played on a dish reads back as the very same game.
 proof fn reads_back(played: Game, drops: [SavedDrop], again: Game) {
-  require played.start == again.start, is_read_from(again, drops)
+  require played.start == again.start, played.way == again.way, is_read_from(again, drops)
   require drops.size == played.moves.size,
     every i, move in played.moves { is_saved_as(move.drop, drops[i]) }
   claim again == played
@@ -46,12 +50,12 @@ proof fn reads_back(played: Game, drops: [SavedDrop], again: Game) {
   game.drops_decide_the_game(again, played, again.moves.size)
 }
 
-fn restored(number: DishNumber, drops: [SavedDrop]) -> Game {
-  claim result.start == recipes.pour(number) and is_read_from(result, drops)
+fn restored(number: DishNumber, way: Way, drops: [SavedDrop]) -> Game {
+  claim result.start == recipes.pour(number) and result.way == way and is_read_from(result, drops)
 
-  var game = Game(recipes.pour(number))
+  var game = Game(recipes.pour(number), way)
   for done, drop in drops {
-    invariant game.start == recipes.pour(number) and game.moves.size == done
+    invariant game.start == recipes.pour(number) and game.way == way and game.moves.size == done
     invariant every i, move in game.moves { is_saved_as(move.drop, drops[i]) }
 
     word = words.find(drop.word) else break
@@ -62,24 +66,27 @@ fn restored(number: DishNumber, drops: [SavedDrop]) -> Game {
 }
 
 // The game that these drops make, if they solve the dish.
-pub fn winning_game(number: DishNumber, drops: [SavedDrop]) -> Game? {
+pub fn winning_game(number: DishNumber, way: Way, drops: [SavedDrop]) -> Game? {
   claim if result is some(won) {
-    won.is_won() and won.start == recipes.pour(number) and is_read_from(won, drops)
+    won.is_won()
+      and won.start == recipes.pour(number)
+      and won.way == way
+      and is_read_from(won, drops)
   }
 
   if drops.is_empty() { return none }
-  played = restored(number, drops)
+  played = restored(number, way, drops)
   if played.is_won() { played } else { none }
 }
 
-pub fn Progress.best_game(self, number: DishNumber) -> Game? {
-  winning_game(number, try @best.get(number))
+pub fn Progress.best_game(self, number: DishNumber, way: Way) -> Game? {
+  winning_game(number, way, try @best.get(number))
 }
 
 // An unfinished attempt if there is one, or else the best win, or else a fresh dish.
-pub fn Progress.game_to_open(self, number: DishNumber) -> Game {
-  if @unfinished.get(number) is some(drops) { return restored(number, drops) }
-  @best_game(number) else Game(recipes.pour(number))
+pub fn Progress.game_to_open(self, number: DishNumber, way: Way) -> Game {
+  if @unfinished.get(number) is some(drops) { return restored(number, way, drops) }
+  @best_game(number, way) else Game(recipes.pour(number), way)
 }
 
 // A win takes the place of the best one unless it took more drops.
@@ -97,13 +104,16 @@ pub fn Progress.record(edit self, number: DishNumber, played: Game) {
 
   // A win is kept, unless there's a shorter one, which it never replaces.
   spec is_this_dish = played.start == recipes.pour(number)
-  spec has_shorter = old @best_game(number) is some(best) and best.moves.size < played.moves.size
+  spec has_shorter =
+    old @best_game(number, played.way) is some(best) and best.moves.size < played.moves.size
   claim if has_shorter { identical(@best, old @best) }
-  claim if is_this_dish and played.is_won() and not has_shorter { @best_game(number) == played }
+  claim if is_this_dish and played.is_won() and not has_shorter {
+    @best_game(number, played.way) == played
+  }
 
   // An attempt is opened just as it was left.
   claim if is_this_dish and not played.is_won() and not played.moves.is_empty() {
-    @game_to_open(number) == played
+    @game_to_open(number, played.way) == played
   }
 
   claim if played.is_won() or played.moves.is_empty() { not @unfinished.has(number) }
@@ -111,7 +121,7 @@ pub fn Progress.record(edit self, number: DishNumber, played: Game) {
 
   @current = number
   drops = played.drops().map(saved)
-  proof if restored(number, drops) returns again and played.start == again.start {
+  proof if restored(number, played.way, drops) returns again and played.start == again.start {
     reads_back(played, drops, again)
   }
 
@@ -121,7 +131,8 @@ pub fn Progress.record(edit self, number: DishNumber, played: Game) {
     @unfinished[number] = drops
   }
 
-  if played.is_won() and drops.size <= (@best_game(number)?.moves.size else drops.size) {
+  if played.is_won()
+      and drops.size <= (@best_game(number, played.way)?.moves.size else drops.size) {
     @best[number] = drops
   }
 }
@@ -130,11 +141,11 @@ pub fn Progress.record(edit self, number: DishNumber, played: Game) {
 pub fn Progress.give_up(edit self, number: DishNumber, played: Game) {
   claim identical(@best, old @best) and @current == number
   claim every other: DishNumber {
-    is_given_up = other == number and old @game_to_open(number) == played
+    is_given_up = other == number and old @game_to_open(number, played.way) == played
     @unfinished.get(other) == if is_given_up { none } else { old @unfinished.get(other) }
   }
 
-  if @game_to_open(number) == played { _ = @unfinished.swap_remove(number) }
+  if @game_to_open(number, played.way) == played { _ = @unfinished.swap_remove(number) }
   @current = number
 }
 
@@ -150,39 +161,41 @@ pub fn Progress.bring_back(edit self, number: DishNumber, played: Game) {
 
   spec is_attempt =
     played.start == recipes.pour(number) and not played.is_won() and not played.moves.is_empty()
-  claim if is_attempt and not old @unfinished.has(number) { @game_to_open(number) == played }
+  claim if is_attempt and not old @unfinished.has(number) {
+    @game_to_open(number, played.way) == played
+  }
 
   if not played.is_won() and not @unfinished.has(number) { @record(number, played) }
 }
 
 // The next dish that isn't solved. The message's dishes all come before the rest.
-pub fn Progress.next_unsolved(self, after: DishNumber) -> DishNumber {
-  claim @best_game(result) is none
-  claim result <= 12 or every number in 1..=12 { @best_game(number) is not none }
+pub fn Progress.next_unsolved(self, after: DishNumber, way: Way) -> DishNumber {
+  claim @best_game(result, way) is none
+  claim result <= 12 or every number in 1..=12 { @best_game(number, way) is not none }
 
   count = recipes.message.size
   start = if after <= count { Int(after) } else { 0 }
   for step in 0..count {
     invariant every passed in 1..=12 {
       if start < passed <= start + step or passed + 12 <= start + step {
-        @best_game(passed) is not none
+        @best_game(passed, way) is not none
       }
     }
 
     number = DishNumber((start + step) % count + 1)
-    if @best_game(number) is none { return number }
+    if @best_game(number, way) is none { return number }
   }
 
   var number = DishNumber(count + 1)
-  while @best_game(number) is not none { number += 1 }
+  while @best_game(number, way) is not none { number += 1 }
   number
 }
 
 // The message, once every one of its dishes is solved.
-pub fn Progress.whole_message(self) -> Text? {
-  claim (result is not none) == every number in 1..=12 { @best_game(number) is not none }
+pub fn Progress.whole_message(self, way: Way) -> Text? {
+  claim (result is not none) == every number in 1..=12 { @best_game(number, way) is not none }
 
-  if @next_unsolved(1) > recipes.message.size { "{recipes.message.join(" ")}." } else { none }
+  if @next_unsolved(1, way) > recipes.message.size { "{recipes.message.join(" ")}." } else { none }
 }
 
 // The dishes after the message that have been started, and then one that hasn't.

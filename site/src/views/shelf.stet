@@ -29,7 +29,7 @@ pub view Shelf() {
 
 view Saucer(number: DishNumber) {
   live drops = saving.kept.best.get(number) else []
-  live won = progress.winning_game(number, @drops)
+  live won = progress.winning_game(number, :free, @drops)
 
   <li>
     <button

@@ -9,7 +9,7 @@ import ../session
 import ./word_box { Spelled }
 
 pub view Victory() {
-  live message = saving.kept.whole_message()
+  live message = saving.kept.whole_message(:free)
 
   <div class="victory">
     <h3>"Gathered"</h3>

@@ -124,7 +124,7 @@ test "the last of the twelve dishes reveals the whole message" {
     kept.record(DishNumber(number), game.replay(dish, solver.solve(dish) else []))
   }
 
-  expect kept.whole_message() is none
+  expect kept.whole_message(:free) is none
   tab = open_game()
   tab.store(:local, "progress", json.encode(Progress { ..kept, current: 1 }))
   solve_first_dish(tab)

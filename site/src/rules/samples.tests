@@ -1,5 +1,6 @@
 // Small dishes that are laid out by hand, for the tests of other files.
 import random
+import ./chain
 import ./dish { Dish, Floater }
 import ./game { Drop, Game }
 import ./geometry { Coordinate, Point, Ring }
@@ -71,4 +72,14 @@ pub fn after_careless_drops(seed: Int) -> Dish {
 
 fn anywhere(edit rng: random.Rng) -> Point {
   at(rng.below(2001) - 1000, rng.below(2001) - 1000).kept_within(1000)
+}
+
+// A chain in the first dish that's all dropped in the middle, which only drives letters outward.
+pub fn long_chain(size: Int) -> Game {
+  var played = chain_of([])
+  while played.moves.size < size {
+    expect played.play(Drop { word: word(chain.choices(played.words())[0]), at: at(0, 0) })
+  }
+
+  played
 }

@@ -14,14 +14,14 @@ const longest_word = 5
 const finalists = 24
 
 // A drop that takes away less trouble than this is only marking time.
-const least_progress = 40
+pub const least_progress = 40
 
 // The solver gives up after this many drops. A target with three or four like letters can take
 // over 30.
-const patience = 100
+pub const patience = 100
 
 // A word, with the pushes that it gives as pairs of a floater's index and a count.
-data Effect { text: Text, pushes: List<(Int, Int)> }
+pub data Effect { text: Text, pushes: List<(Int, Int)> }
 
 // The drop that leaves the dish nearest to solved, or none if it's solved already.
 pub fn hint(dish: Dish) -> Drop? { best_drop(dish, effects_on(dish)) }
@@ -50,15 +50,14 @@ fn best_drop(dish: Dish, effects: [Effect]) -> Drop? {
 }
 
 fn greedy_drop(dish: Dish, effects: [Effect]) -> Drop? {
-  places = grid + dish.floaters.flat_map(floater => places_around(floater, dish))
-  var ranked = places.filter_map(soap => best_word_at(soap, dish, effects))
+  var ranked = places(dish).filter_map(soap => best_word_at(soap, dish, effects))
   ranked.sort_by(((estimate, _)) => estimate)
   ranked.truncate(finalists)
   ranked.map(((_, drop)) => drop).min_by(drop => total_trouble(after(drop, dish)))
 }
 
 // Drops that give a misplaced letter a hard push, whatever that does to the rest.
-fn bold_drops(dish: Dish, effects: [Effect]) -> List<Drop> {
+pub fn bold_drops(dish: Dish, effects: [Effect]) -> List<Drop> {
   var drops = List<Drop>()
   for i, floater in dish.floaters {
     moving_it = effects.filter(effect => effect.pushes.any(((index, _)) => index == i))
@@ -81,18 +80,28 @@ fn effects_on(dish: Dish) -> List<Effect> {
   for text in words.shortest_first {
     if text.size > longest_word { break }
 
-    var pushes = List<(Int, Int)>()
-    for i, floater in dish.floaters {
-      count = appearances(text, floater.letter)
-      if count > 0 { pushes.push((i, count)) }
-    }
-
+    pushes = pushes_of(text, dish)
     if pushes.is_empty() or seen.has(pushes) { continue }
     seen.add(pushes)
     effects.push(Effect { text, pushes })
   }
 
   effects
+}
+
+pub fn pushes_of(text: Str, dish: Dish) -> List<(Int, Int)> {
+  var pushes = List<(Int, Int)>()
+  for i, floater in dish.floaters {
+    count = appearances(text, floater.letter)
+    if count > 0 { pushes.push((i, count)) }
+  }
+
+  pushes
+}
+
+// The places that are worth trying.
+pub fn places(dish: Dish) -> List<Point> {
+  grid + dish.floaters.flat_map(floater => places_around(floater, dish))
 }
 
 const grid: List<Point> = List
@@ -126,7 +135,7 @@ fn best_word_at(soap: Point, dish: Dish, effects: [Effect]) -> (Int, Drop)? {
   (estimate, Drop { word: try words.find(effects[index].text), at: soap })
 }
 
-fn changes_by_push_count(floater: Floater, soap: Point, dish: Dish) -> List<Int> {
+pub fn changes_by_push_count(floater: Floater, soap: Point, dish: Dish) -> List<Int> {
   var moved = floater, changes: List<Int> = [0]
   for _ in 0..longest_word {
     moved.at = push.straight_away(moved.at, soap)
@@ -138,7 +147,7 @@ fn changes_by_push_count(floater: Floater, soap: Point, dish: Dish) -> List<Int>
 
 fn after(drop: Drop, dish: Dish) -> Dish { dish.after(drop.word, drop.at) }
 
-fn total_trouble(dish: Dish) -> Int { dish.floaters.sum(floater => trouble(floater, dish)) }
+pub fn total_trouble(dish: Dish) -> Int { dish.floaters.sum(floater => trouble(floater, dish)) }
 
 // This is 0 for a letter on the right side of the ring, and grows with the way that it has to go.
 fn trouble(floater: Floater, dish: Dish) -> Int {

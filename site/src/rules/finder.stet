@@ -1,4 +1,5 @@
-// Finds words to offer, so that nobody has to guess what's in the list.
+// Finds words to offer, so that nobody has to guess what's in the list. They all come from
+// the game's `choices`, which have the shortest first.
 import ./dish { Dish }
 import ./tally
 import ./words
@@ -6,9 +7,9 @@ import ./words
 pub const most_offered = 18
 
 // The shortest words that begin with as much of this text as any word does.
-pub fn starting_with(text: Str) -> List<Text> {
+pub fn starting_with(text: Str, choices: [Text]) -> List<Text> {
   for size in reverse 1..=min(text.size, words.longest) {
-    var found = words.shortest_first.filter(word => word.starts_with(text.bytes[..size]))
+    var found = choices.filter(word => word.starts_with(text.bytes[..size]))
     found.truncate(most_offered)
     if not found.is_empty() { return found }
   }
@@ -17,13 +18,13 @@ pub fn starting_with(text: Str) -> List<Text> {
 }
 
 // Words that push all of these letters. Those that push the fewest others come first.
-pub fn pushing(letters: [u8], dish: Dish) -> List<Text> {
-  fitting = words.shortest_first.filter(word => letters.all(letter => word.bytes.has(letter)))
+pub fn pushing(letters: [u8], dish: Dish, choices: [Text]) -> List<Text> {
+  fitting = choices.filter(word => letters.all(letter => word.bytes.has(letter)))
   varied(fitting, dish)
 }
 
 // A few words for each letter that has to move. Those for a stray all spare the target.
-pub fn to_try(dish: Dish) -> List<Text> {
+pub fn to_try(dish: Dish, choices: [Text]) -> List<Text> {
   var waiting = Set<u8>()
   for mark in tally.stray_marks(dish) + tally.target_marks(dish) {
     if not mark.is_done { waiting.add(mark.letter) }
@@ -31,14 +32,29 @@ pub fn to_try(dish: Dish) -> List<Text> {
 
   var lists = List<List<Text>>()
   for letter in waiting {
-    fitting = words.shortest_first.filter(word => {
+    fitting = choices.filter(word => {
       word.bytes.has(letter) and (not dish.is_stray(letter) or words.spares(word, dish.target))
     })
 
     lists.push(varied(fitting, dish))
   }
 
+  // In a chain, a letter may have to wait for a word that leads to a better first letter.
+  if lists.is_empty() or lists.any(list => list.is_empty()) {
+    lists.push(leading_on(choices, dish))
+  }
+
   dealt_in_turn(lists)
+}
+
+// For each last letter, the word that pushes the fewest letters.
+fn leading_on(choices: [Text], dish: Dish) -> List<Text> {
+  var by_ending = Map<u8?, Text>()
+  for word in choices.sorted_by(word => tally.pushed_letters(word, dish).size) {
+    if not by_ending.has(word.bytes.last()) { by_ending[word.bytes.last()] = word }
+  }
+
+  by_ending.values()
 }
 
 // Takes each list's first word, then each one's second, and so on.

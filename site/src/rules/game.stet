@@ -48,6 +48,12 @@ pub fn Game.refusal(self, word: Word) -> Refusal? {
   if @way == :free { none } else { chain.refusal(@words(), word.text) }
 }
 
+// The words to choose the next from, with the shortest first.
+pub fn Game.choices(self) -> List<Text> {
+  if @way == :free { return words.shortest_first }
+  if @is_won() { [] } else { chain.choices(@words()) }
+}
+
 // The move that a drop would make, without making it.
 pub fn Game.try_out(self, drop: Drop) -> Move? {
   claim (result is not none)

@@ -8,15 +8,17 @@ import ../soap
 
 data Offer { heading: Text, words: List<Text> }
 
+live choices = session.game.choices()
+
 live offer = if not soap.prefix.is_empty() {
-  Offer { heading: "From the word list", words: finder.starting_with(soap.prefix) }
+  Offer { heading: "From the word list", words: finder.starting_with(soap.prefix, @choices) }
 } else if not soap.wanted_letters.is_empty() {
   Offer {
     heading: "Words that push {tally.listed(soap.wanted_letters.map(tally.capital))}",
-    words: finder.pushing(soap.wanted_letters, session.game.start),
+    words: finder.pushing(soap.wanted_letters, session.game.start, @choices),
   }
 } else {
-  Offer { heading: "Words to try", words: given_first(finder.to_try(session.seen_dish)) }
+  Offer { heading: "Words to try", words: given_first(finder.to_try(session.seen_dish, @choices)) }
 }
 
 fn given_first(take found: List<Text>) -> List<Text> {

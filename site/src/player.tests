@@ -1,6 +1,7 @@
 // What a player does, for the page tests. Places are in the dish's own units.
 import test_tabs { BrowserTab, TestColor, css, open_blank_tab, wait }
 import ./art/reading
+import ./rules/samples { place_for }
 
 // A small window with few frames and no animation keeps the tests quick.
 pub fn open_game(is_animated: Bool = false, has_touch: Bool = false) -> BrowserTab {
@@ -70,4 +71,29 @@ pub fn solve_first_dish(tab: BrowserTab) {
   drop(tab, "gnu", 700, -300)
   drop(tab, "duo", 500, 500)
   drop(tab, "bee", -900, 300)
+}
+
+// Drops each word at its usual place in the first dish.
+pub fn play(tab: BrowserTab, texts: [Str]) {
+  for text in texts { drop(tab, text, place_for(text).x, place_for(text).y) }
+}
+
+pub fn open_chain(has_touch: Bool = false) -> BrowserTab {
+  tab = open_game(has_touch: has_touch)
+  tab.click("Word chain")
+  tab
+}
+
+pub fn score(tab: BrowserTab) -> Text { tab.texts(css("#score strong")).join("") }
+
+pub fn way_on(tab: BrowserTab) -> Text {
+  tab.texts(css(".segmented [aria-pressed=true]")).join(" and ")
+}
+
+pub fn tab_to(tab: BrowserTab, target: Str) {
+  for _ in 0..40 {
+    if not tab.is_focused(target) { tab.press("tab") }
+  }
+
+  expect tab.is_focused(target)
 }

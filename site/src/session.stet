@@ -2,6 +2,7 @@
 import worker
 import ./art/scene { Scene }
 import ./art/timeline
+import ./rules/chain { Way }
 import ./rules/game { Drop, Game }
 import ./rules/geometry { Point }
 import ./rules/recipes { DishNumber }
@@ -10,15 +11,20 @@ import ./saving
 import ./soap
 import ./speaker
 
-pub var number = saving.kept.current
-pub var game = saving.kept.game_to_open(@number, :free)
+// The saved way is only read as the page opens, so another tab's switch doesn't switch this one.
+pub var way = saving.last_way
+pub live progress = saving.kept(@way)
+
+pub var number = @progress.current
+pub var game = @progress.game_to_open(@number, @way)
 pub var scene = Scene(@game.start)
 
-// Recording a win keeps it only if it's recorded under the number of the dish that it was won on.
-tested claim @game.start == recipes.pour(@number)
+// Recording a win keeps it only if it's recorded under the number of the dish that it was won on,
+// and in the way that's on.
+tested claim @game.start == recipes.pour(@number) and @game.way == @way
 
-pub live best = saving.kept.best_game(@number, :free)
-pub live has_saved_attempt = saving.kept.unfinished.has(@number)
+pub live best = @progress.best_game(@number, @way)
+pub live has_saved_attempt = @progress.unfinished.has(@number)
 
 // The player has asked to see their best win, which stays even if the dish has an attempt.
 pub var is_seeing_best = false
@@ -28,7 +34,7 @@ pub var is_seeing_best = false
 tested claim if @is_seeing_best {
   @game.is_won()
 } else if @has_saved_attempt {
-  @game == saving.kept.game_to_open(@number, :free)
+  @game == @progress.game_to_open(@number, @way)
 }
 
 // How far the clock has got toward the scene's next tick, from 0 to 1.
@@ -78,9 +84,9 @@ task find_par {
 // Another tab may play this dish too. An attempt that ends there stays here, where it does no harm.
 task follow_other_tabs {
   run while @has_saved_attempt and not @is_seeing_best
-  restart on saving.kept
+  restart on @progress
 
-  attempt = saving.kept.game_to_open(@number, :free)
+  attempt = @progress.game_to_open(@number, @way)
   if attempt != @game { show(attempt) }
 }
 
@@ -95,15 +101,22 @@ tested claim if @set_aside is not none { @game.moves.is_empty() }
 
 // Another tab has made a drop on this dish, or saved a win there.
 task forget_set_aside {
-  restart on saving.drop_counts.get(@number), saving.kept.best.get(@number)
+  restart on saving.drop_count(@number, @way), @progress.best.get(@number)
 
   @set_aside = none
 }
 
 pub fn open(chosen: DishNumber) {
   @number = chosen
-  show(saving.kept.game_to_open(chosen, :free))
-  saving.set_current(chosen)
+  show(@progress.game_to_open(chosen, @way))
+  saving.set_current(chosen, @way)
+}
+
+pub fn choose_way(chosen: Way) {
+  saving.set_way(chosen)
+  if chosen == @way { return }
+  @way = chosen
+  open(@number)
 }
 
 pub fn see_best() {
@@ -121,7 +134,7 @@ fn show(take shown: Game) {
   soap.clear()
 }
 
-pub fn open_next() { open(saving.kept.next_unsolved(@number, :free)) }
+pub fn open_next() { open(@progress.next_unsolved(@number, @way)) }
 
 pub fn drop_at(at: Point) {
   word = soap.word else return
@@ -129,7 +142,7 @@ pub fn drop_at(at: Point) {
   @set_aside = none
   soap.clear()
   saving.record(@number, @game)
-  saving.count_drop(@number)
+  saving.count_drop(@number, @way)
   speaker.play(@game.moves[@game.moves.size - 1])
 }
 
@@ -148,7 +161,7 @@ fn take_back_drop() {
 pub fn start_over() {
   saving.give_up(@number, @game)
   @set_aside = SetAside { game: @game, scene: @scene, mode: @mode, is_seeing_best: @is_seeing_best }
-  @game = Game(@game.start)
+  @game = Game(@game.start, @way)
   @mode = :playing
   @is_seeing_best = false
   rewind(0)

@@ -1,9 +1,9 @@
 import test_tabs { BrowserTab, becomes_true, css, wait }
-import ./player { aim, drop, dye_samples, floats_at, letter_at, open_game, solve_first_dish }
+import ./player {
+  aim, drop, dye_samples, floats_at, letter_at, open_game, score, solve_first_dish, tab_to,
+}
 
 with test_tabs
-
-fn score(tab: BrowserTab) -> Text { tab.texts(css("#score strong")).join("") }
 
 fn begin_first_dish(tab: BrowserTab) {
   drop(tab, "gnu", 700, -300)
@@ -241,14 +241,6 @@ test "a first win doesn't offer See your best while its letters are still moving
   expect tab.is_visible("Hint") and not tab.is_visible("See your best")
   tab.click("Start over")
   expect tab.is_visible("See your best") and tab.is_visible("Undo brings back your win.")
-}
-
-fn tab_to(tab: BrowserTab, target: Str) {
-  for _ in 0..40 {
-    if not tab.is_focused(target) { tab.press("tab") }
-  }
-
-  expect tab.is_focused(target)
 }
 
 test "the keys go to the best win and back, even if one is held" {

@@ -1,10 +1,13 @@
 // The two ways to play a dish, and which words may come next in a word chain.
+import json { Json }
 import ./words
 
 pub table Way | label: Str {
   free        | "Free play"
   chain       | "Word chain"
 }
+
+pub Way is Json
 
 pub type Refusal = used | must_begin_with(u8)
 

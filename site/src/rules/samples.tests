@@ -32,9 +32,9 @@ pub fn moo() -> Dish {
 // GRUNT, TOUR, REEF.
 pub table place_for(text: Str) -> Point {
   "grunt" or "gnu" => at(700, -300)
-  "tour" or "duo" => at(500, 500)
-  "reef" or "bee" => at(-900, 300)
-  else => at(0, 0)
+  "tour" or "duo"  => at(500, 500)
+  "reef" or "bee"  => at(-900, 300)
+  else             => at(0, 0)
 }
 
 pub fn drop_of(text: Str) -> Drop { Drop { word: word(text), at: place_for(text) } }

@@ -19,6 +19,10 @@
 
 .score strong { color: var(--foreground) }
 
+.segmented { display: flex; width: 100% }
+.segmented button { flex: 1 }
+.segmented button[aria-pressed="true"] { background: var(--gold); color: #1b2636 }
+
 .tools { display: flex; gap: 0.5rem }
 .tools button { flex: 1 1 auto }
 

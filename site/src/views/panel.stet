@@ -1,6 +1,7 @@
 // Everything beside the dish.
 import icons { Icon }
 import ../aiming
+import ../rules/chain { Way }
 import ../session
 import ../speaker
 import ./goal { Goal }
@@ -24,6 +25,7 @@ pub view Panel() {
         <Icon name={if speaker.is_on { icons.volume_2 } else { icons.volume_x }}/>
       </button>
     </div>
+    <Ways/>
     if session.shows_victory {
       <Victory/>
     } else {
@@ -33,6 +35,16 @@ pub view Panel() {
       <WaysBack/>
     }
   </section>
+}
+
+view Ways() {
+  <div class="segmented" role="group" aria-label="Way to play">
+    for way in Way.all {
+      <button aria-pressed={way == session.way} on.click={session.choose_way(way)}>
+        {way.label}
+      </button>
+    }
+  </div>
 }
 
 view Tools() {

@@ -4,6 +4,7 @@
 }
 
 .shelf > p { margin: 0.2rem 0 1.2rem; color: var(--muted-foreground) }
+#shelf-way { color: var(--gold); white-space: nowrap }
 
 ol {
   display: grid;

@@ -6,7 +6,6 @@ import ../art/scene
 import ../rules/game { Game }
 import ../rules/progress
 import ../rules/recipes { DishNumber }
-import ../saving
 import ../session
 
 // A small picture can do with far fewer points than the dish itself.
@@ -15,21 +14,25 @@ const thumbnail_spacing = 40.0
 pub view Shelf() {
   <section class="shelf" aria-labelledby="message-title">
     <h2 id="message-title">"The message"</h2>
-    <p>"Each dish holds one word of it, and keeps the picture of your best solution."</p>
+    <p>
+      "Each dish holds one word of it, and keeps the picture of your best solution in "
+      <strong id="shelf-way">{session.way.label}</strong>
+      "."
+    </p>
     <ol id="message">
       for i in 0..recipes.message.size { <Saucer number={DishNumber(i + 1)}/> }
     </ol>
     <h2>"More dishes"</h2>
     <p>"These take their words from the list, and never run out."</p>
     <ol id="extras">
-      for number in saving.kept.extra_dishes() { <Saucer number={number}/> }
+      for number in session.progress.extra_dishes() { <Saucer number={number}/> }
     </ol>
   </section>
 }
 
 view Saucer(number: DishNumber) {
-  live drops = saving.kept.best.get(number) else []
-  live won = progress.winning_game(number, :free, @drops)
+  live drops = session.progress.best.get(number) else []
+  live won = progress.winning_game(number, session.way, @drops)
 
   <li>
     <button

@@ -4,12 +4,11 @@ import worker
 import ../art/poster
 import ../art/scene
 import ../rules/tally
-import ../saving
 import ../session
 import ./word_box { Spelled }
 
 pub view Victory() {
-  live message = saving.kept.whole_message(:free)
+  live message = session.progress.whole_message(session.way)
 
   <div class="victory">
     <h3>"Gathered"</h3>

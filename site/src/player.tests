@@ -1,5 +1,5 @@
 // What a player does, for the page tests. Places are in the dish's own units.
-import test_tabs { BrowserTab, TestColor, css, open_blank_tab, wait }
+import test_tabs { BrowserTab, TestColor, css, open_blank_tab, role, wait }
 import ./art/reading
 import ./rules/samples { place_for }
 
@@ -89,6 +89,12 @@ pub fn score(tab: BrowserTab) -> Text { tab.texts(css("#score strong")).join("")
 pub fn way_on(tab: BrowserTab) -> Text {
   tab.texts(css(".segmented [aria-pressed=true]")).join(" and ")
 }
+
+pub fn offered(tab: BrowserTab) -> List<Text> { tab.texts(role(:option)) }
+pub fn prompt_of(tab: BrowserTab) -> Text { tab.texts(css("#prompt")).join("") }
+
+// The letter that the panel says must come next.
+pub fn to_come(tab: BrowserTab) -> Text { tab.texts(css("#next-letter strong")).join("") }
 
 pub fn tab_to(tab: BrowserTab, target: Str) {
   for _ in 0..40 {

@@ -23,6 +23,12 @@ pub var scene = Scene(@game.start)
 // and in the way that's on.
 tested claim @game.start == recipes.pour(@number) and @game.way == @way
 
+pub live next_letter = if @way == :chain { chain.next_letter(@game.words()) } else { none }
+
+// Why the word in the field can't be dropped, though it's in the list.
+pub live refusal = if soap.word is some(word) { @game.refusal(word) } else { none }
+pub live is_armed = soap.word is not none and @refusal is none
+
 pub live best = @progress.best_game(@number, @way)
 pub live has_saved_attempt = @progress.unfinished.has(@number)
 

@@ -1,7 +1,7 @@
 // Choosing between free play and Word chain, and what each keeps.
 import json
 import test_tabs { BrowserTab, css, wait }
-import ./player { open_chain, open_game, play, score, tab_to, way_on }
+import ./player { open_chain, open_game, play, score, tab_to, to_come, way_on }
 import ./rules/chain_solver
 import ./rules/game
 import ./rules/old_saves { old_save }
@@ -49,7 +49,7 @@ test "each way keeps its own attempt, and a reload keeps the way" {
   play(tab, ["grunt"])
   tab.reload()
   wait(300ms)
-  expect way_on(tab) == "Word chain" and score(tab) == "1 drop"
+  expect way_on(tab) == "Word chain" and score(tab) == "1 drop" and to_come(tab) == "T"
   tab.click("Free play")
   wait(300ms)
   expect tab.texts(css("#score")) == ["2 drops · par 3"]
@@ -66,7 +66,7 @@ test "Undo brings back a chain after Start over, until the way is switched" {
 
   // Pressing the way that's already on isn't a switch.
   for button in ["Start over", "Word chain", "Undo"] { tab.click(button) }
-  expect score(tab) == "2 drops"
+  expect score(tab) == "2 drops" and to_come(tab) == "R"
   for button in ["Start over", "Free play", "Word chain"] { tab.click(button) }
   expect score(tab) == "0 drops" and tab.is_disabled("Undo")
 }
@@ -81,7 +81,7 @@ test "a tab keeps its own way, and follows another tab only within it" {
   expect score(first) == "2 drops" and score(second) == "1 drop"
   first.click("Word chain")
   play(first, ["tour"])
-  for tab in [first, second] { expect score(tab) == "2 drops" }
+  for tab in [first, second] { expect score(tab) == "2 drops" and to_come(tab) == "R" }
   first.click("Free play")
   for word in ["duo", "gnu"] {
     first.click("Undo")
@@ -105,7 +105,7 @@ test "an altered save's chains are read only as far as they keep the rules" {
   tab.reload()
   wait(300ms)
   expect score(tab) == "1 drop" and first_caption(tab) == "Dish 1"
-  expect not tab.is_visible("See your best")
+  expect to_come(tab) == "T" and not tab.is_visible("See your best")
 }
 
 test "an old save belongs to free play, and switching keeps the dish" {

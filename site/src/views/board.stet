@@ -15,7 +15,7 @@ pub view Board() {
     <canvas id="milk" class.finished={session.shows_victory} aria-hidden="true"></canvas>
     <canvas
       id="dish"
-      class.armed={soap.word is not none}
+      class.armed={session.is_armed}
       tabindex="0"
       role="application"
       aria-label="The dish. The arrow keys aim the soap, and Enter drops it."
@@ -37,10 +37,10 @@ live forecast_in_words = match aiming.forecast {
   some(move) => "After a drop here: {tally.what_is_left(move.after)}"
 }
 
-// Someone who clicks the milk with no word is shown where to begin. The second click of a double
-// click doesn't count, since the letters are still moving.
+// Someone who clicks the milk with no word to drop is shown where to begin. The second click of a
+// double click doesn't count, since the letters are still moving.
 fn lift(event: PointerEvent) {
-  if soap.word is none and session.have_letters_landed and not session.game.is_won() {
+  if not session.is_armed and session.have_letters_landed and not session.game.is_won() {
     word_box.beckon()
 
     // On a phone the focus would bring up a keyboard over the list of words.
@@ -51,7 +51,7 @@ fn lift(event: PointerEvent) {
 }
 
 fn press_key(event: KeyEvent) {
-  if soap.word is none or event.ctrl or event.alt or event.meta { return }
+  if not session.is_armed or event.ctrl or event.alt or event.meta { return }
 
   step = if event.shift { 10.0 } else { 50.0 }
   match event.key {

@@ -4,6 +4,7 @@ import ../aiming
 import ../rules/chain { Way }
 import ../session
 import ../speaker
+import ./chain_so_far { ChainSoFar }
 import ./goal { Goal }
 import ./victory { Victory }
 import ./word_box { WordBox }
@@ -30,6 +31,7 @@ pub view Panel() {
       <Victory/>
     } else {
       <Goal/>
+      if session.way == :chain { <ChainSoFar/> }
       <WordBox/>
       <Tools/>
       <WaysBack/>

@@ -3,6 +3,7 @@ import widgets/combobox { Combobox }
 import ../art/dyes
 import ../rules/finder
 import ../rules/tally
+import ../rules/words
 import ../session
 import ../soap
 
@@ -10,7 +11,10 @@ data Offer { heading: Text, words: List<Text> }
 
 live choices = session.game.choices()
 
-live offer = if not soap.prefix.is_empty() {
+// Enter takes the first offer, so a refused word gets none that it could be swapped for.
+live offer = if session.refusal is not none {
+  Offer { heading: "From the word list", words: [] }
+} else if not soap.prefix.is_empty() {
   Offer { heading: "From the word list", words: finder.starting_with(soap.prefix, @choices) }
 } else if not soap.wanted_letters.is_empty() {
   Offer {
@@ -29,7 +33,12 @@ fn given_first(take found: List<Text>) -> List<Text> {
   found
 }
 
-live prompt = if soap.word is some(word) {
+live prompt = if session.refusal is some(refusal) {
+  match refusal {
+    :used => "{soap.spelling.upper_ascii()} has been used in this chain."
+    :must_begin_with(letter) => wrong_beginning(letter)
+  }
+} else if soap.word is some(word) {
   next = if soap.hinted_place is none {
     "Now choose where to drop it."
   } else {
@@ -41,8 +50,16 @@ live prompt = if soap.word is some(word) {
   "Type a word or pick one. Press any letters above to find words that push them."
 } else if @offer.words.first()?.starts_with(soap.spelling) == true {
   "Keep typing, or pick a word."
-} else {
+} else if not words.all.any(word => word.starts_with(soap.spelling)) {
   "That isn't in the word list."
+} else if session.next_letter is some(letter) and soap.spelling[0] != letter {
+  wrong_beginning(letter)
+} else {
+  "Every word that begins like that has been used."
+}
+
+fn wrong_beginning(letter: u8) -> Text {
+  "{soap.spelling.upper_ascii()} can't come next. The word must begin with {tally.capital(letter)}."
 }
 
 // The field shakes while this runs.
@@ -78,7 +95,11 @@ pub view WordBox() {
     >
       view row(word) { <Spelled word={word}/> }
     </Combobox>
-    if @offer.words.is_empty() { <p class="no-words">"No word fits."</p> }
+    if session.refusal is not none {
+      <p class="no-words">"Type another word, or clear the field for words to try."</p>
+    } else if @offer.words.is_empty() and not session.game.is_won() {
+      <p class="no-words">"No word fits."</p>
+    }
   </div>
 }
 

@@ -1,10 +1,7 @@
-import test_tabs { BrowserTab, css, role, wait }
-import ../player { click_milk, drop, floats_at, open_game }
+import test_tabs { css, role, wait }
+import ../player { click_milk, drop, floats_at, offered, open_game, prompt_of }
 
 with test_tabs
-
-fn offered(tab: BrowserTab) -> List<Text> { tab.texts(role(:option)) }
-fn prompt_of(tab: BrowserTab) -> Text { tab.texts(css("#prompt")).join("") }
 
 test "a typed word says what it pushes, whatever its case and spaces" {
   tab = open_game()

@@ -1,4 +1,6 @@
 // Where the soap is being held, by a mouse, a finger or the arrow keys.
+import worker
+import ./rules/chain_solver
 import ./rules/game { Drop, Move }
 import ./rules/geometry { Point }
 import ./rules/solver
@@ -22,7 +24,26 @@ fn foresee() -> Move? {
 }
 
 pub fn give_hint() {
-  soap.take_hint(solver.hint(session.game.dish()) else return)
+  match session.way {
+    :free => show_hint(solver.hint(session.game.dish()))
+    :chain => find_chain_hint()
+  }
+}
+
+// A chain's hint takes longer, so a worker finds it. The player may have moved on by then.
+pub action find_chain_hint() {
+  restart if running
+
+  soap.clear()
+  asked = copy session.game
+  (dish, earlier) = (copy asked.dish(), asked.words())
+  hint =
+    await worker.run(() => chain_solver.hint(dish, earlier)) else chain_solver.hint(dish, earlier)
+  if session.game == asked and soap.typed.is_empty() { show_hint(hint) }
+}
+
+fn show_hint(hint: Drop?) {
+  soap.take_hint(hint else return)
   @chosen = none
 }
 

@@ -3,6 +3,7 @@ import worker
 import ./art/scene { Scene }
 import ./art/timeline
 import ./rules/chain { Way }
+import ./rules/chain_solver
 import ./rules/game { Drop, Game }
 import ./rules/geometry { Point }
 import ./rules/recipes { DishNumber }
@@ -80,11 +81,13 @@ task finish_resuming {
 pub var par: Int? = none
 
 task find_par {
-  restart on @number
+  restart on @number, @way
 
   @par = none
-  start = copy @game.start
-  @par = await worker.run(() => solver.solve(start)?.size) else return
+  (start, is_chain) = (copy @game.start, @way == :chain)
+  @par = await worker.run(() => {
+    (if is_chain { chain_solver.solve(start) } else { solver.solve(start) })?.size
+  }) else return
 }
 
 // Another tab may play this dish too. An attempt that ends there stays here, where it does no harm.

@@ -17,11 +17,10 @@ data Plan { drops: List<Drop>, dish: Dish, cost: Int }
 // How much a word would change the trouble, if it were dropped here.
 data Estimate { change: Int, text: Text, at: Point }
 
-// The first drop of the best plan, or none if no word can be dropped.
-pub fn hint(game: Game) -> Drop? {
-  if game.is_won() { return none }
+// The first drop of the best plan, or none if no word can be dropped after the earlier ones.
+pub fn hint(dish: Dish, earlier: [Text]) -> Drop? {
+  if dish.is_solved() { return none }
 
-  (dish, earlier) = (game.dish(), game.words())
   start = Plan { drops: [], dish, cost: 0 }
   careful = try best_plan(extended(start, earlier), earlier, 2)
   if careful.dish.is_solved()
@@ -43,7 +42,7 @@ pub fn hint(game: Game) -> Drop? {
 pub fn solve(dish: Dish) -> List<Drop>? {
   var game = Game(dish, :chain)
   for _ in 0..solver.patience {
-    if not game.play(try hint(game)) { return none }
+    if not game.play(try hint(game.dish(), game.words())) { return none }
     if game.is_won() { return game.drops() }
   }
 

@@ -5,7 +5,9 @@ import ./samples { after_careless_drops, at, chain_of, drop_of, walled_in, word 
 // This takes each hint as a player would, and gives up after a hundred.
 fn follow_hints(take played: Game) -> Game {
   limit = played.moves.size + 100
-  while hint(played) is some(drop) { expect played.play(drop) and played.moves.size <= limit }
+  while hint(played.dish(), played.words()) is some(drop) {
+    expect played.play(drop) and played.moves.size <= limit
+  }
 
   played
 }
@@ -24,7 +26,7 @@ test "the hints solve each of the first 100 dishes as a chain" {
 }
 
 test "a hint is a long word if that's the only one, and any unused word once a letter has run out" {
-  expect hint(chain_of(["fix"]))?.word.text == "xylophone"
+  expect hint(chain_of(["fix"]).dish(), ["fix"])?.word.text == "xylophone"
   expect follow_hints(chain_of(["fix", "xylophone", "equinox"])).is_won()
 }
 

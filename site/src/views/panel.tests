@@ -1,5 +1,5 @@
 import test_tabs { css, wait }
-import ../player { click_milk, drop, open_game, solve_first_dish, surface_color }
+import ../player { click_milk, drop, open_chain, open_game, play, solve_first_dish, surface_color }
 
 with test_tabs
 
@@ -61,4 +61,49 @@ test "the sound stays off once it's turned off" {
   tab.click("Sound")
   tab.reload()
   expect tab.attribute("Sound", "aria-pressed") == "false"
+}
+
+// The rules' own tests run as native code, and the page works out its hints in JavaScript.
+test "a chain has its own par, and following every hint takes that many drops" {
+  set_time_limit(120s)
+  tab = open_game()
+  tab.click(css("#message li:nth-child(3) button"))
+  wait(300ms)
+  expect tab.texts(css("#score")) == ["0 drops · par 5"]
+  tab.click("Word chain")
+  wait(300ms)
+  expect tab.texts(css("#score")) == ["0 drops · par 6"]
+  for _ in 0..6 {
+    tab.click("Hint")
+    wait(200ms)
+    tab.press("enter")
+    wait(200ms)
+  }
+
+  expect tab.texts(css("#verdict")) == ["Solved in 6 drops, which is right on par."]
+}
+
+test "Hint gives XYLOPHONE after FIX" {
+  set_time_limit(120s)
+  tab = open_chain()
+  play(tab, ["fix", "zip"])
+  tab.click("Hint")
+  wait(200ms)
+  expect tab.value("Soap word") == "xylophone"
+}
+
+test "the page goes on while a chain's hint is found, and a late hint replaces nothing" {
+  set_time_limit(120s)
+  tab = open_chain()
+  tab.click("Hint")
+  expect tab.texts(css("#prompt")) == ["Looking for a hint…"]
+  meanwhile = each("typed", "dropped", "switched")
+  match meanwhile {
+    "typed" => tab.type("Soap word", "milk")
+    "dropped" => play(tab, ["fix"])
+    else => tab.click("Free play")
+  }
+
+  wait(2s)
+  expect tab.value("Soap word") == if meanwhile == "typed" { "milk" } else { "" }
 }

@@ -46,7 +46,7 @@ fn paint_caption(pen: CanvasRenderingContext2D, game: Game) {
   lines = [
     (game.start.target.upper_ascii(), "bold 120px", "#f0c75e", 1900.0),
     (soap_used(game), "italic 52px", dyes.milk, 1990.0),
-    ("Soap Words in Milk", "36px", "#a5b4c6", 2085.0),
+    (signature(game), "36px", "#a5b4c6", 2085.0),
   ]
 
   pen.text_align = :center
@@ -55,6 +55,10 @@ fn paint_caption(pen: CanvasRenderingContext2D, game: Game) {
     pen.fill_style = color
     pen.fill_text(text, width / 2.0, y, max_width: width - 160.0)
   }
+}
+
+fn signature(game: Game) -> Text {
+  if game.way == :free { "Soap Words in Milk" } else { "Soap Words in Milk · {game.way.label}" }
 }
 
 const most_words_listed = 10

@@ -2,7 +2,7 @@ import json
 import test_tabs { TestColor, becomes_true, css, wait }
 import ../art/png { Picture }
 import ../art/reading
-import ../player { dye_samples, floats_at, open_game, solve_first_dish }
+import ../player { dye_samples, floats_at, open_game, play, solve_first_dish }
 import ../rules/game
 import ../rules/progress { Progress }
 import ../rules/recipes { DishNumber }
@@ -97,6 +97,27 @@ test "the saved picture has the finished dye and its caption, even while the dis
   // The smaller lines aren't read, but they're there.
   expect inked_stretches(picture, 1945, 1995).size >= 5
     and inked_stretches(picture, 2055, 2090).size >= 5
+}
+
+test "the same drops give the same picture in both ways, but for a longer last line in a chain" {
+  set_time_limit(180s)
+  tab = open_game()
+  for saved, way in ["Free play", "Word chain"] {
+    tab.click(way)
+    play(tab, ["grunt", "tour", "reef"])
+    tab.click("Save the picture")
+    expect becomes_true(10m, () => tab.downloads().size > saved)
+  }
+
+  [free, chain] = tab.downloads().map(file => png.decode(file.body)) else panic("there are two")
+  for x in 0..1800 by 50 {
+    for y in 0..2050 by 50 {
+      expect free.color_at(F64(x), F64(y)) == chain.color_at(F64(x), F64(y))
+    }
+  }
+
+  // The line is centered, and " · Word chain" is about 200 pixels wide.
+  expect 85 < inked_stretches(free, 2055, 2090)[0].0 - inked_stretches(chain, 2055, 2090)[0].0 < 125
 }
 
 test "watching again plays the same drops to the same picture" {

@@ -3,15 +3,28 @@
 import json
 import random
 import test_tabs { BrowserTab, css, wait }
-import ./player { drop, open_game }
+import ./player { drop, open_game, play, way_on }
+import ./rules/chain { Way }
 import ./rules/progress { Progress }
 
 with test_tabs
 
-// These win the dish. ZIP and MILK push nothing, so they make wins that are longer, and ties.
-const solution: List<(Text, Int, Int)> = [("gnu", 700, -300), ("duo", 500, 500), ("bee", -900, 300)]
+// These win the dish, and the second lot form a chain.
+table solution(way: Way) -> List<Text> {
+  :free  => ["gnu", "duo", "bee"]
+  :chain => ["grunt", "tour", "reef"]
+}
 
-fn headway(game: [Text]) -> Int { game.count(word => word != "zip" and word != "milk") }
+// These push nothing, so they make wins that are longer, and ties. A chain often refuses them.
+table idle_words(way: Way) -> List<Text> {
+  :free  => ["zip", "milk"]
+  :chain => ["tilt", "radar"]
+}
+
+fn headway(game: [Text]) -> Int {
+  game.count(word => Way.all.any(way => solution(way).has(word)))
+}
+
 fn is_win(game: [Text]) -> Bool { headway(game) == 3 }
 
 type Step = advance | waste(Text) | undo | start_over | hint | open | reload | look | go_back
@@ -21,7 +34,12 @@ data Screen { game: List<Text> = [], offer: List<Text> = [], has_looked: Bool = 
 
 fn Screen.is_looking(self) -> Bool { @has_looked and is_win(@game) }
 
-data Model { screens: List<Screen>, attempt: List<Text> = [], best: List<Text> = [] }
+data Model {
+  way: Way = :free,
+  screens: List<Screen>,
+  attempt: List<Text> = [],
+  best: List<Text> = [],
+}
 
 // A step that's listed more than once is taken more often.
 fn Model.choices(self, who: Int) -> List<Step> {
@@ -31,7 +49,12 @@ fn Model.choices(self, who: Int) -> List<Step> {
   if not screen.game.is_empty() { steps += List.filled(3, Step.start_over) }
   if is_win(screen.game) { return steps }
 
-  steps += List.filled(8, Step.advance) + [Step.waste("zip"), Step.waste("milk"), Step.hint]
+  steps += List.filled(8, Step.advance)
+  if @way == :free or not screen.game.is_empty() {
+    steps += idle_words(@way).map(it => Step.waste(it))
+  }
+
+  steps.push(:hint)
   if not @best.is_empty() { steps += List.filled(3, Step.look) }
   if not screen.game.is_empty() { steps.push(:undo) }
   if not screen.offer.is_empty() { steps += List.filled(10, Step.undo) }
@@ -39,6 +62,10 @@ fn Model.choices(self, who: Int) -> List<Step> {
 }
 
 fn Model.drop(edit self, who: Int, word: Str) {
+  if @way == :chain and @screens[who].game.last() is some(last) {
+    if word[0] != last[last.size - 1] or @screens[who].game.has(word) { return }
+  }
+
   game = @screens[who].game + [word]
   for edit screen in @screens { screen.offer = [] }
   @screens[who] = Screen { game }
@@ -49,7 +76,7 @@ fn Model.drop(edit self, who: Int, word: Str) {
 fn Model.apply(edit self, who: Int, step: Step) {
   screen = copy @screens[who]
   match step {
-    :advance => @drop(who, solution[headway(screen.game)].0)
+    :advance => @drop(who, solution(@way)[headway(screen.game)])
     :waste(word) => @drop(who, word)
     :undo if screen.offer.is_empty() => {
       _ = @screens[who].game.pop()
@@ -76,12 +103,9 @@ fn Model.apply(edit self, who: Int, step: Step) {
   }
 }
 
-fn act(tab: BrowserTab, screen: Screen, step: Step) {
+fn act(tab: BrowserTab, way: Way, screen: Screen, step: Step) {
   match step {
-    :advance => {
-      (word, x, y) = solution[headway(screen.game)]
-      drop(tab, word, x, y)
-    }
+    :advance => play(tab, [solution(way)[headway(screen.game)]])
     :waste(word) => drop(tab, word, 0, 0)
     :undo => tab.click("Undo")
     :start_over => tab.click(if is_win(screen.game) { "Play again" } else { "Start over" })
@@ -107,6 +131,7 @@ fn Model.expect_shown(self, tab: BrowserTab, screen: Screen) {
     return
   }
 
+  if @way == :chain { expect tab.texts(css("#chain li")) == screen.game }
   expect tab.is_disabled("Undo") == (screen.game.is_empty() and screen.offer.is_empty())
   kind = if is_win(screen.offer) { "win" } else { "attempt" }
   sentence = if screen.offer.is_empty() { "" } else { "Undo brings back your {kind}." }
@@ -114,7 +139,8 @@ fn Model.expect_shown(self, tab: BrowserTab, screen: Screen) {
 }
 
 fn Model.expect_saved(self, tab: BrowserTab) {
-  kept = json.decode<Progress>(tab.stored(:local, "progress") else `{}`)
+  key = if @way == :free { "progress" } else { "chain_progress" }
+  kept = json.decode<Progress>(tab.stored(:local, key) else `{}`)
   expect (kept.unfinished.get(1) else []).map(it => it.word) == @attempt
   expect (kept.best.get(1) else []).map(it => it.word) == @best
 }
@@ -127,9 +153,44 @@ test "whatever two tabs do, each shows its game, and no win or drop is lost" {
   for _ in 0..50 {
     who = rng.below(2)
     step = rng.choice(model.choices(who)) else panic("there's always a step")
-    act(tabs[who], model.screens[who], step)
+    act(tabs[who], :free, model.screens[who], step)
     model.apply(who, step)
     for i, tab in tabs { model.expect_shown(tab, model.screens[i]) }
     model.expect_saved(tabs[who])
+  }
+}
+
+// Each way has a model of its own, which no step in the other way touches. A tab's screen in the
+// way that it has left is opened afresh when it comes back.
+test "whatever two tabs do in one way, the other's games stay as they were" {
+  set_time_limit(300s)
+  var rng = random.new(each(1..=3))
+  tabs = [open_game(), open_game()]
+  var models = Way.all.map(way => Model { way, screens: [Screen {}, Screen {}] })
+  var ways = [Way.free, Way.chain], last_chosen = Way.chain
+  tabs[1].click("Word chain")
+  for _ in 0..50 {
+    who = rng.below(2)
+    if rng.below(6) == 0 {
+      last_chosen = if ways[who] == :free { :chain } else { :free }
+      tabs[who].click(last_chosen.label)
+      wait(100ms)
+      ways[who] = last_chosen
+      models[Int(last_chosen)].apply(who, :open)
+    } else {
+      model = copy models[Int(ways[who])]
+      step = rng.choice(model.choices(who)) else panic("there's always a step")
+      act(tabs[who], model.way, model.screens[who], step)
+      if step == :reload { ways[who] = last_chosen }
+      models[Int(ways[who])].apply(who, step)
+    }
+
+    for i, tab in tabs {
+      shown = models[Int(ways[i])]
+      expect way_on(tab) == shown.way.label
+      shown.expect_shown(tab, shown.screens[i])
+    }
+
+    for each_way in models { each_way.expect_saved(tabs[who]) }
   }
 }

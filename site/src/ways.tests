@@ -89,6 +89,23 @@ test "a tab keeps its own way, and follows another tab only within it" {
   }
 }
 
+test "the offer to undo Start over ends at another tab's drop only in the same way" {
+  set_time_limit(120s)
+  (first, second) = (open_chain(), open_game())
+  play(first, ["grunt", "tour", "reef"])
+  first.click("Play again")
+  play(first, ["grunt", "tilt", "tour"])
+  first.click("Start over")
+  third = open_game()
+  third.click("Free play")
+  play(third, ["gnu", "duo", "bee"])
+  expect first.is_enabled("Undo")
+
+  // This win is longer than the best, so only the count of drops changes.
+  play(second, ["reef"])
+  expect score(second) == "4 drops" and score(first) == "0 drops" and first.is_disabled("Undo")
+}
+
 test "an altered save's chains are read only as far as they keep the rules" {
   set_time_limit(120s)
   tab = open_chain()

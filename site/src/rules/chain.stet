@@ -11,8 +11,28 @@ pub Way is Json
 
 pub type Refusal = used | must_begin_with(u8)
 
+// The chain's rules. A word is new, and links to the one before unless no unused word does.
+pub spec fn may_follow(earlier: [Text], word: Str) -> Bool {
+  not earlier.has(word)
+    and if earlier.last() is some(last) {
+      links(last, word) or every other in words.all { earlier.has(other) or not links(last, other) }
+    }
+}
+
+spec fn links(before: Str, after: Str) -> Bool {
+  before.size > 0 and after.size > 0 and after[0] == before[before.size - 1]
+}
+
 // The letter that the next word must begin with, or none if any will do.
 pub fn next_letter(earlier: [Text]) -> u8? {
+  claim every word in words.all {
+    may_follow(earlier, word)
+      == (not earlier.has(word) and (result is none or word.bytes.first() == result))
+  }
+
+  // It never asks for a letter that has run out.
+  claim result is none or any word in words.all { may_follow(earlier, word) }
+
   letter = try earlier.last()?.bytes.last()
   if words.all.any(word => word.bytes.first() == letter and not earlier.has(word)) {
     letter
@@ -23,6 +43,10 @@ pub fn next_letter(earlier: [Text]) -> u8? {
 
 // Why this word can't follow those, or none if it can.
 pub fn refusal(earlier: [Text], word: Str) -> Refusal? {
+  claim (result is none) == may_follow(earlier, word)
+  claim (result == Refusal.used) == earlier.has(word)
+  claim if result is some(:must_begin_with(letter)) { next_letter(earlier) == letter }
+
   if earlier.has(word) { return :used }
 
   // This saves a search of the list for nearly every word of a saved chain.
@@ -32,8 +56,16 @@ pub fn refusal(earlier: [Text], word: Str) -> Refusal? {
 
 // Every word that can follow those, with the shortest first.
 pub fn choices(earlier: [Text]) -> List<Text> {
+  claim every word in result { words.all.has(word) and may_follow(earlier, word) }
+  claim every word in words.all { result.has(word) or not may_follow(earlier, word) }
+
+  // Nobody is left without a word until they've used the whole list.
+  claim result.is_empty() == every word in words.all { earlier.has(word) }
+
   (letter, used) = (next_letter(earlier), Set.of(earlier))
-  words.shortest_first.filter(word => {
+  fitting = words.all.filter(word => {
     (letter is none or word.bytes.first() == letter) and not used.has(word)
   })
+
+  fitting.sorted_by(word => word.size)
 }

@@ -21,6 +21,10 @@ pub type Game { pub readonly start: Dish, pub readonly way: Way, pub readonly mo
     move == outcome(if i == 0 { @start } else { @moves[i - 1].after }, move.drop)
   }
   claim @moves.is_empty() or not @start.is_solved()
+  // Every word of a chain keeps the chain's rules.
+  claim @way == :free or every i, move in @moves {
+    chain.may_follow(@moves[..i].map(earlier => earlier.drop.word.text), move.drop.word.text)
+  }
 
 pub fn Game.new(take start: Dish, way: Way = :free) -> Game { Game { start, way, moves: [] } }
 
@@ -45,11 +49,25 @@ pub fn Game.words(self) -> List<Text> { @moves.map(move => move.drop.word.text) 
 
 // Why this word would break the chain. Free play refuses none.
 pub fn Game.refusal(self, word: Word) -> Refusal? {
+  claim (result is none) == (@way == :free or chain.may_follow(@words(), word.text))
+
   if @way == :free { none } else { chain.refusal(@words(), word.text) }
 }
 
 // The words to choose the next from, with the shortest first.
 pub fn Game.choices(self) -> List<Text> {
+  // A chain's are just the words that it can drop.
+  claim if @way == :chain {
+    (every text in result { words.all.has(text) }) and every word: Word {
+      result.has(word.text) == (not @is_won() and @refusal(word) is none)
+    }
+  }
+
+  // There's always one, until it's won or has used the whole list.
+  claim if @way == :chain and result.is_empty() {
+    @is_won() or every text in words.all { @words().has(text) }
+  }
+
   if @way == :free { return words.shortest_first }
   if @is_won() { [] } else { chain.choices(@words()) }
 }
@@ -120,6 +138,12 @@ pub fn replay(start: Dish, drops: [Drop], way: Way = :free) -> Game {
   }
 
   game
+}
+
+// However a chain was played, undone or read from a save, it has no word twice.
+pub proof fn no_word_is_used_twice(played: Game, first: Int, second: Int) {
+  require played.way == :chain, 0 <= first < second < played.moves.size
+  claim played.moves[first].drop.word.text != played.moves[second].drop.word.text
 }
 
 pub proof fn drops_decide_the_game(a: Game, b: Game, count: Int) {

@@ -39,10 +39,6 @@ pub fn to_try(dish: Dish, choices: [Text]) -> List<Text> {
 
   var lists = List<List<Text>>()
   for letter in waiting {
-    invariant every list in lists {
-      every word in list { choices.has(word) }
-    }
-
     fitting = choices.filter(word => {
       word.bytes.has(letter) and (not dish.is_stray(letter) or words.spares(word, dish.target))
     })

@@ -71,6 +71,11 @@ These are **proved**, in site/src/rules. The dish's radius is 1000 units, and a 
 - Each move in a game is its word's pushes, away from the place of its drop, on the dish that the
   move before it left. A drop makes the very move that was forecast for it, and a solved dish takes
   no more. Undoing a drop takes back the last move and nothing else.
+- Every word chain keeps the chain's rules, whether it's played, undone or read from a save. A
+  listed word is refused just when it breaks them, and then it has no forecast. Until a chain is won
+  or has used the whole list, there's a word that it can drop. Free play refuses no listed word.
+- The word finder gives a chain only words that it can drop, and its words to try are never empty
+  while there's one. That the panel shows these, and the word that Undo or Hint adds, is only tested.
 - Recording a win keeps it, unless that dish has a shorter one, which it never replaces. An
   unfinished game changes no best win, and no other dish gains or loses a win or an attempt.
 - Giving up a game removes the saved attempt just when it's that very game. Bringing an attempt back
@@ -78,8 +83,9 @@ These are **proved**, in site/src/rules. The dish's radius is 1000 units, and a 
   nothing. Neither changes a saved win, or any other attempt. That Start over, Play again and Undo
   use these is only tested.
 - A recorded win or attempt reads back as the very same game, and saved drops count as a win only if
-  playing them solves that dish. This stops at the record. Its trip through JSON and the browser's
-  storage, and that the page records a game under its own dish's number, are only tested.
+  playing them by their way's rules solves that dish. This stops at the record. Its trip through JSON
+  and the browser's storage, and that the page keeps a game under its own dish's number and its own
+  way, are only tested.
 - The dish that's chosen to come next has no win yet, and is past the message only once all twelve of
   its dishes have one. The whole message is given just then. That the page uses these is only tested.
 
@@ -88,7 +94,8 @@ These are **checked each time a dish is poured**, and it's proved that no dish g
 - The target's letters are all afloat with none to spare, and each stray is in some listed word that
   has none of them. It's proved that no drop changes that.
 - For each stray there's a drop that really moves it, and leaves all the target's letters where they
-  are. That's of the dish as it's poured, since a player can crowd a stray later.
+  are. That's of the dish as it's poured, since a player can crowd a stray later, and a chain may
+  have to work its way round to such a word, or may have used it.
 
 The proofs are about calls that return. Those about dishes and saving assume that pouring does.
 
@@ -96,7 +103,11 @@ These are **only tested**:
 
 - Pouring a dish comes to an end. In the first 200, each stray can be driven right out of the ring
   by a word that spares the target.
-- The hints solve the first 100 dishes, and dishes that careless drops have left in a heap.
+- The hints solve the first 100 dishes, and dishes that careless drops have left in a heap. They do so
+  as chains too, and take at most 15 drops for each of the message's twelve. A chain's hint can always
+  be dropped, and there's one until the whole list is used.
+- Nothing that's done in one way changes the other's wins or attempts. Each has its own place in
+  storage, and random play in two tabs that switch ways is compared with a model of each.
 - A letter that's hemmed in can be freed. After careless play, soap behind it at the rim always did
   that. In the tightest layout that a search could find it doesn't, but soap elsewhere does.
 - An old save's 20 wins are still wins, in the rules and in the page. The whole word list, the first
@@ -110,7 +121,7 @@ These are **only tested**:
   the mouse, touch and keys. The letters on the beads and tiles are read back from their pixels, by
   shapes that were taken from Liberation Serif, so those tests may fail with another font.
 - The saved PNG has the finished dye and the target as its title. Its two smaller lines are seen to
-  be there, and the wording of the list of soap is tested apart from the picture.
+  be there, and a chain's last line to be longer. Their wording is tested apart from the picture.
 - Of the sound, only the notes and the switch.
 
 ## What the brief left open
@@ -119,7 +130,7 @@ These are **only tested**:
 - Letters never shove each other. One whose landing place is taken settles beside it, and one that's
   hemmed in, as it can be against the rim, stays where it is. Soap can always be dropped behind it,
   though in a tight enough crowd it has to be dropped elsewhere to free it.
-- A word can be used again, and one that pushes nothing still counts as a drop.
+- In free play a word can be used again. One that pushes nothing still counts as a drop.
 - A stray is never one of the target's letters, since no word could push it and spare the target.
 - The list has about 4,100 common words, with few plurals or other endings.
 - A target with three or four like letters can take dozens of hints. Past 100, it would have no par.
@@ -133,6 +144,13 @@ These are **only tested**:
 - See your best isn't offered while a winning drop's letters are still moving.
 - A dish that has both a win and an attempt opens at the attempt. Its letters are in place at once,
   and its dye takes some seconds to catch up.
+- The way last chosen is the last in any tab, so a reload can bring in another tab's choice, as it
+  can its dish. Pressing the way that's already on doesn't reopen the dish.
+- While the field holds a word that breaks the chain, no others are offered, so Enter can't swap it.
+- When no word that fits the chain helps one of the letters, the words to try include some that push
+  little and end in different letters.
+- A chain's hint takes a moment, and is thrown away if the player has typed or moved on by then.
+- In both ways, anything that's saved after a winning drop isn't read, and doesn't spoil the win.
 
 A saved game is only its drops. So changing the word list, how dishes are poured or how letters are
 pushed can turn people's wins back into unsolved dishes. The tests in rules/old_saves.tests fail at
@@ -142,8 +160,8 @@ such a change, and so shouldn't be updated to fit it.
 
 In site/src:
 
-- rules/ has the game, with no page in it. Start with dish.stet. shapes.stet and rounding.stet are
-  only for the proofs.
+- rules/ has the game, with no page in it. Start with dish.stet. chain.stet has the rules of Word
+  chain. shapes.stet and rounding.stet are only for the proofs.
 - art/ turns moves into marbled dye, paint and notes. Dye is kept as outlines that currents stretch.
 - session.stet, soap.stet, aiming.stet, saving.stet and speaker.stet hold the page's state.
   two_tabs.tests has a plain model of it.
@@ -151,4 +169,6 @@ In site/src:
 
 The page uses Stet's look, icons and combobox. It leaves out extra/undo, since a game already keeps
 its moves to replay and save them, and widgets/shortcuts, since the keys only type and aim. It leaves
-out widgets/toasts too, since each message has a fixed place beside the control that it's about.
+out widgets/toasts too, since each message has a fixed place beside the control that it's about. The
+two ways are the look's segmented buttons and not widgets/tabs, since they have no one panel, and
+an arrow key shouldn't reopen the dish.

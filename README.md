@@ -50,6 +50,24 @@ A win counts only for the way that it was played in. Start over and its Undo, Se
 following another tab, the shelf, Next dish and the whole message all go by the way that's on. The
 saved picture of a chain says "Word chain". A saved chain is read only as far as it keeps the rules.
 
+In a window of 1280 by 720, the whole dish, the field, Undo, Start over and Hint are in view in both
+ways, however long a chain is. To make room, a chain shows two rows of words there, and the rest scroll.
+
+## The word list
+
+It has 4,187 words. Each spelling is its own word, so a chain may have both STAR and STARS, and
+there's no rule for endings: COMPUTER is listed, and COMPUTERS isn't.
+
+Forty of them, such as WORDS, RUNNING and XENON, were added after people had saved games. They're
+dropped, offered and hinted like any other, so some pars have moved. No saved game is lost by it:
+
+- Dishes are still poured from the original 4,147, so each is as it was, and no added word is a target.
+- A chain could once go on with any letter after FIX, XYLOPHONE and EQUINOX, since X had run out. A
+  saved chain is judged by the original list too, up to its first added word, so it's still read whole,
+  and a win is still a win. A save has no date, so that goes for one that's written by hand as well.
+- Every new drop goes by the whole list, even in such a chain. So if Undo takes back a word that
+  followed a letter that had run out, and the letter has new words, it can't be dropped there again.
+
 ## The rules it keeps
 
 These are **proved**, in site/src/rules. The dish's radius is 1000 units, and a letter's is 62.
@@ -132,7 +150,7 @@ These are **only tested**:
   though in a tight enough crowd it has to be dropped elsewhere to free it.
 - In free play a word can be used again. One that pushes nothing still counts as a drop.
 - A stray is never one of the target's letters, since no word could push it and spare the target.
-- The list has about 4,100 common words, with few plurals or other endings.
+- The list has common words, with few plurals or other endings.
 - A target with three or four like letters can take dozens of hints. Past 100, it would have no par.
 - The oldest dye sinks, to keep the page quick. In a crowded dish the first pools can start to go
   after six drops, and the first trails after about eighteen. The shelf may keep a little more.

@@ -74,7 +74,7 @@ pub fn solve_first_dish(tab: BrowserTab) {
 }
 
 // Drops each word at its usual place in the first dish.
-pub fn play(tab: BrowserTab, texts: [Str]) {
+pub fn play(tab: BrowserTab, texts: [Text]) {
   for text in texts { drop(tab, text, place_for(text).x, place_for(text).y) }
 }
 

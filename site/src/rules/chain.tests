@@ -1,11 +1,12 @@
 import random
+import ./samples { all_but_xylophone }
 
 test "any word comes first, and the next begins with its last letter" {
   expect next_letter([]) is none and choices([]) == words.shortest_first
   expect next_letter(["grunt"]) == 't' and next_letter(["grunt", "tour"]) == 'r'
   expect refusal(["grunt"], "tour") is none
   expect refusal(["grunt"], "duo") == Refusal.must_begin_with('t')
-  expect choices(["grunt"]).size == 280 and choices(["grunt"]).all(word => word.starts_with("t"))
+  expect choices(["grunt"]).size == 282 and choices(["grunt"]).all(word => word.starts_with("t"))
 }
 
 test "a used word is refused as used, whatever it begins with" {
@@ -14,9 +15,9 @@ test "a used word is refused as used, whatever it begins with" {
 }
 
 test "any unused word may follow a letter that has run out, and the chain goes on from it" {
-  expect choices(["fix"]) == ["xylophone"]
-  var earlier: List<Text> = ["fix", "xylophone", "equinox"]
-  expect next_letter(earlier) is none and choices(earlier).size == words.all.size - 3
+  expect choices(all_but_xylophone) == ["xylophone"]
+  var earlier = all_but_xylophone + ["xylophone", "equinox"]
+  expect next_letter(earlier) is none and choices(earlier).size == words.all.size - 8
   expect refusal(earlier, "xylophone") == Refusal.used and refusal(earlier, "zip") is none
   earlier.push("zip")
   expect refusal(earlier, "bee") == Refusal.must_begin_with('p') and refusal(earlier, "pat") is none

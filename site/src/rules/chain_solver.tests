@@ -1,6 +1,6 @@
 import random
 import ./recipes { DishNumber }
-import ./samples { after_careless_drops, at, chain_of, drop_of, walled_in, word }
+import ./samples { after_careless_drops, all_but_xylophone, at, chain_of, drop_of, walled_in, word }
 
 // This takes each hint as a player would, and gives up after a hundred.
 fn follow_hints(take played: Game) -> Game {
@@ -26,8 +26,8 @@ test "the hints solve each of the first 100 dishes as a chain" {
 }
 
 test "a hint is a long word if that's the only one, and any unused word once a letter has run out" {
-  expect hint(chain_of(["fix"]).dish(), ["fix"])?.word.text == "xylophone"
-  expect follow_hints(chain_of(["fix", "xylophone", "equinox"])).is_won()
+  expect hint(chain_of(all_but_xylophone).dish(), all_but_xylophone)?.word.text == "xylophone"
+  expect follow_hints(chain_of(all_but_xylophone + ["xylophone", "equinox"])).is_won()
 }
 
 test "the hints still solve a dish after the player's own chain" {

@@ -44,7 +44,7 @@ test "a chain isn't offered a word that it has used" {
 
 test "when no word can push a letter that has to move, there are still words to try" {
   played = chain_of(["fix"])
-  expect to_try(played.dish(), played.choices()) == ["xylophone"]
+  expect to_try(played.dish(), played.choices()) == ["xenon", "xylem", "xylophone"]
   expect to_try(played.dish(), ["zip", "zap", "milk", "milkman"]) == ["milkman", "zip", "milk"]
 }
 

@@ -14,7 +14,7 @@ import ./words
 pub const old_save: [u8] = embed "saved_progress.json"
 
 // The list as it was in the first release, which had no SLEEPING.
-const first_words: List<Text> = words.all.filter(text => text != "sleeping")
+const first_words: List<Text> = words.original.filter(text => text != "sleeping")
 
 fn fingerprint(text: Str) -> Text { codec.hex(sha256.sha256(text)[..8]) }
 
@@ -41,7 +41,7 @@ test "an attempt in an old save goes on from where it was" {
 
 test "the list still has every word that someone may have dropped" {
   expect (first_words.size, fingerprint(first_words.join(" "))) == (4146, "ee3e224d72b9f838")
-  expect words.all.has("sleeping")
+  expect words.original.has("sleeping") and words.original.all(text => words.all.has(text))
 }
 
 test "each dish still has its target, its ring and its letters" {

@@ -1,4 +1,4 @@
-import ./samples { at, chain_of, drop_of, word }
+import ./samples { all_but_xylophone, at, chain_of, drop_of, word }
 import ./solver
 
 // A win that begins with this many drops that push nothing.
@@ -72,7 +72,7 @@ test "a chain reads back as a chain, won or not" {
   var progress = Progress {}
   for played in [
     chain_of(["grunt", "tour", "reef"]),
-    chain_of(["fix", "xylophone", "equinox", "zip"]),
+    chain_of(all_but_xylophone + ["xylophone", "equinox", "zip"]),
   ] {
     progress.record(1, played)
     expect json.decode<Progress>(json.encode(progress)).game_to_open(1, :chain) == played

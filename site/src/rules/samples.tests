@@ -40,9 +40,12 @@ pub table place_for(text: Str) -> Point {
 pub fn drop_of(text: Str) -> Drop { Drop { word: word(text), at: place_for(text) } }
 
 // A chain in the first dish, as far as these words can be played.
-pub fn chain_of(texts: [Str]) -> Game {
+pub fn chain_of(texts: [Text]) -> Game {
   game.replay(recipes.pour(1), texts.map(text => drop_of(text)), way: :chain)
 }
+
+// After this chain, XYLOPHONE is the only word that's left to begin with X.
+pub const all_but_xylophone: List<Text> = ["fix", "xylem", "mix", "xenon", "nil", "lax"]
 
 // The tightest corner that a search could find for a letter, here the stray K, in a full dish.
 pub fn walled_in() -> Dish {

@@ -2,10 +2,18 @@
 
 pub type Letter = u8 where 'a' <= it <= 'z'
 
-const source: [u8] = embed "words.txt"
+const original_source: [u8] = embed "words.txt"
+const added_source: [u8] = embed "added_words.txt"
+
+fn words_in(source: [u8]) -> List<Text> { source.words().list().map(word => word.utf8_lossy()) }
+
+// Dishes are poured from these alone. A saved game is only its drops, so they must never change.
+pub const original: List<Text> = words_in(original_source)
+
+pub const added: List<Text> = words_in(added_source)
 
 // Every word, in lower case and in alphabetical order.
-pub const all: List<Text> = source.words().list().map(word => word.utf8_lossy())
+pub const all: List<Text> = (original + added).sorted()
 
 pub const shortest_first: List<Text> = all.sorted_by(word => word.size)
 pub const longest = all.map(word => word.size).max() else 0
@@ -31,19 +39,24 @@ pub fn spares(word: Str, target: Str) -> Bool {
   target.bytes.all(letter => appearances(word, letter) == 0)
 }
 
-// Whether some word pushes this letter and spares the target.
+// Whether some original word pushes this letter and spares the target.
 pub fn can_be_cleared(letter: Letter, target: Str) -> Bool {
-  claim result == any word in all { appearances(word, letter) > 0 and spares(word, target) }
+  claim result == any word in original { appearances(word, letter) > 0 and spares(word, target) }
+  claim if result {
+    any word in all { appearances(word, letter) > 0 and spares(word, target) }
+  }
 
-  all.any(word => appearances(word, letter) > 0 and spares(word, target))
+  original.any(word => appearances(word, letter) > 0 and spares(word, target))
 }
 
-// The first word that pushes this letter and spares the target.
+// The first original word that pushes this letter and spares the target.
 pub fn clearing(letter: Letter, target: Str) -> Word? {
   claim (result is not none) == can_be_cleared(letter, target)
   claim if result is some(word) {
     word.text.bytes.has(letter) and every other in target.bytes { not word.text.bytes.has(other) }
   }
 
-  Word { text: try all.first_where(word => appearances(word, letter) > 0 and spares(word, target)) }
+  Word {
+    text: try original.first_where(word => appearances(word, letter) > 0 and spares(word, target)),
+  }
 }

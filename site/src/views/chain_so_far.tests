@@ -5,7 +5,7 @@ import ../player {
   to_come,
 }
 import ../rules/progress { Progress }
-import ../rules/samples { long_chain }
+import ../rules/samples { all_but_xylophone, long_chain }
 
 with test_tabs
 
@@ -45,7 +45,7 @@ test "a word that moves nothing counts and is used up, until Undo frees it" {
 test "any letter will do once the words for one have run out" {
   set_time_limit(120s)
   tab = open_chain()
-  play(tab, ["fix"])
+  play(tab, all_but_xylophone)
   expect offered(tab) == ["xylophone"]
   play(tab, ["zip", "xylophone", "equinox"])
   expect tab.is_visible("Any letter will do for the next word.")
@@ -57,7 +57,8 @@ test "any letter will do once the words for one have run out" {
   tab.type("Soap word", "xy")
   expect prompt_of(tab) == "Every word that begins like that has been used."
   play(tab, ["zip", "bee", "pat"])
-  expect links(tab) == ["fix", "xylophone", "equinox", "zip", "pat"] and to_come(tab) == "T"
+  expect links(tab) == all_but_xylophone + ["xylophone", "equinox", "zip", "pat"]
+    and to_come(tab) == "T"
 }
 
 test "half a word with the wrong first letter isn't called unlisted" {

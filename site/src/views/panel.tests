@@ -1,5 +1,6 @@
 import test_tabs { css, wait }
 import ../player { click_milk, drop, open_chain, open_game, play, solve_first_dish, surface_color }
+import ../rules/samples { all_but_xylophone }
 
 with test_tabs
 
@@ -83,10 +84,10 @@ test "a chain has its own par, and following every hint takes that many drops" {
   expect tab.texts(css("#verdict")) == ["Solved in 6 drops, which is right on par."]
 }
 
-test "Hint gives XYLOPHONE after FIX" {
+test "Hint gives XYLOPHONE when it's the last word for X" {
   set_time_limit(120s)
   tab = open_chain()
-  play(tab, ["fix", "zip"])
+  play(tab, all_but_xylophone + ["zip"])
   tab.click("Hint")
   wait(200ms)
   expect tab.value("Soap word") == "xylophone"

@@ -3,6 +3,7 @@ import test_tabs { css, role, wait }
 import ./player {
   click_milk, drop, floats_at, offered, open_chain, open_game, play, prompt_of, score, to_come,
 }
+import ./rules/old_saves { old_chains }
 
 with test_tabs
 
@@ -56,4 +57,18 @@ test "a chain may have both STAR and STARS, but not STARS twice" {
   expect prompt_of(tab) == "WORDS can't come next. The word must begin with S."
   play(tab, ["says"])
   expect tab.texts(css("#chain li")) == ["star", "rings", "stars", "says"]
+}
+
+test "chains that were saved before X had new words are all still there" {
+  set_time_limit(120s)
+  tab = open_chain()
+  tab.store(:local, "chain_progress", old_chains.utf8_lossy())
+  tab.reload()
+  wait(300ms)
+  expect tab.texts(css("#message small"))[..4]
+    == ["Dish 1 · 7 drops", "Dish 2 · 8 drops", "Dish 3 · 6 drops", "Dish 4"]
+  play(tab, ["things"])
+  tab.reload()
+  wait(300ms)
+  expect tab.texts(css("#chain li")) == ["fix", "xylophone", "equinox", "zip", "pat", "things"]
 }

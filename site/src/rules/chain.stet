@@ -54,6 +54,21 @@ pub fn refusal(earlier: [Text], word: Str) -> Refusal? {
   :must_begin_with(try next_letter(earlier))
 }
 
+// Whether the word could follow those before any were added to the list, because their last letter
+// had run out. The letter may have new words now, but that shouldn't cost anyone a saved game.
+pub fn was_free_to_follow(earlier: [Text], word: Str) -> Bool {
+  claim result
+    == (not earlier.has(word)
+      and (every new in words.added { new != word and not earlier.has(new) })
+      and earlier.last() is some(last)
+      and every other in words.original { earlier.has(other) or not links(last, other) })
+
+  if earlier.has(word) or words.added.any(new => new == word or earlier.has(new)) { return false }
+  last = earlier.last() else return false
+  letter = last.bytes.last() else return true
+  words.original.all(other => other.bytes.first() != letter or earlier.has(other))
+}
+
 // Every word that can follow those, with the shortest first.
 pub fn choices(earlier: [Text]) -> List<Text> {
   claim every word in result { words.all.has(word) and may_follow(earlier, word) }

@@ -21,9 +21,11 @@ pub type Game { pub readonly start: Dish, pub readonly way: Way, pub readonly mo
     move == outcome(if i == 0 { @start } else { @moves[i - 1].after }, move.drop)
   }
   claim @moves.is_empty() or not @start.is_solved()
-  // Every word of a chain keeps the chain's rules.
+  // Every word of a chain keeps the chain's rules, with today's list or else with the original one.
   claim @way == :free or every i, move in @moves {
-    chain.may_follow(@moves[..i].map(earlier => earlier.drop.word.text), move.drop.word.text)
+    before = @moves[..i].map(earlier => earlier.drop.word.text)
+    chain.may_follow(before, move.drop.word.text)
+      or chain.was_free_to_follow(before, move.drop.word.text)
   }
 
 pub fn Game.new(take start: Dish, way: Way = :free) -> Game { Game { start, way, moves: [] } }
@@ -108,6 +110,23 @@ pub fn Game.play(edit self, drop: Drop) -> Bool {
   claim if result { @moves.last() == old @try_out(drop) }
 
   @moves.push(@try_out(drop) else return false)
+  true
+}
+
+// Plays a drop from a save, which may have been made before words were added to the list.
+pub fn Game.play_saved(edit self, drop: Drop) -> Bool {
+  claim result
+    == (drop.at.is_on_milk()
+      and not old @is_won()
+      and (old @refusal(drop.word) is none
+        or chain.was_free_to_follow(old @words(), drop.word.text)))
+  claim if result { @drops() == old @drops() + [drop] } else { identical(self, old self) }
+  claim @start == old @start and @way == old @way and @moves[..old @moves.size] == old @moves
+
+  if @play(drop) { return true }
+  if @is_won() or not drop.at.is_on_milk() { return false }
+  if not chain.was_free_to_follow(@words(), drop.word.text) { return false }
+  @moves.push(outcome(@dish(), drop))
   true
 }
 

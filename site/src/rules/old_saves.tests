@@ -3,15 +3,20 @@
 // to people's wins, so undo the change. Don't update the test.
 import codec
 import json
+import random
 import sha256
 import ./game { Drop, Game }
-import ./progress { Progress }
+import ./progress { Progress, SavedDrop }
 import ./recipes { DishNumber }
-import ./samples { at, word }
+import ./samples { at, drop_of, word }
 import ./words
 
 // What the first release saved for someone who had won 20 dishes and begun the next.
 pub const old_save: [u8] = embed "saved_progress.json"
+
+// Word chain's save from before the forty words were added. The attempt and two of the three wins
+// go on with another letter once XYLOPHONE has been used.
+pub const old_chains: [u8] = embed "saved_chains.json"
 
 // The list as it was in the first release, which had no SLEEPING.
 const first_words: List<Text> = words.original.filter(text => text != "sleeping")
@@ -37,6 +42,46 @@ test "an attempt in an old save goes on from where it was" {
   kept = json.decode<Progress>(old_save.utf8_lossy())
   played = kept.game_to_open(kept.current, :free)
   expect played.moves.size == 2 and fingerprint(layout(played)) == "887c16e396d27aef"
+}
+
+test "an old chain's win is still a win, though a letter that ran out in it has new words" {
+  kept = json.decode<Progress>(old_chains.utf8_lossy())
+  expect kept.best.size == 3 and kept.next_unsolved(1, :chain) == 4
+  for number, drops in kept.best {
+    expect kept.best_game(number, :chain)?.words() == drops.map(drop => drop.word)
+  }
+}
+
+test "an old chain's attempt goes on with new words, and is saved whole" {
+  var kept = json.decode<Progress>(old_chains.utf8_lossy())
+  var played = kept.game_to_open(1, :chain)
+  expect played.words() == ["fix", "xylophone", "equinox", "zip", "pat"]
+  expect played.play(drop_of("things"))
+  kept.record(1, played)
+  expect json.decode<Progress>(json.encode(kept)).game_to_open(1, :chain) == played
+}
+
+test "a new drop in an old chain goes by the whole list" {
+  var played = json.decode<Progress>(old_chains.utf8_lossy()).game_to_open(1, :chain)
+  expect played.play(drop_of("tax")) and not played.play(drop_of("bee"))
+  for _ in 0..3 { _ = played.undo() }
+  expect not played.play(drop_of("zip")) and played.play(drop_of("xenon"))
+}
+
+// Each word is chosen by the rules as they were, so every letter runs out in the end.
+test "an old chain of the whole original list is read to its end" {
+  set_time_limit(120s)
+  var rng = random.new(1), unused = copy words.original, texts = List<Text>()
+  while not unused.is_empty() {
+    linking = unused.filter(text => text.bytes.first() == texts.last()?.bytes.last())
+    next = rng.choice(if linking.is_empty() { unused } else { linking }) else panic("one is unused")
+    unused.retain(text => text != next)
+    texts.push(next)
+  }
+
+  var kept = Progress {}
+  kept.unfinished[1] = texts.map(text => SavedDrop { word: text, x: 0, y: 0 })
+  expect kept.game_to_open(1, :chain).words() == texts
 }
 
 test "the list still has every word that someone may have dropped" {

@@ -35,7 +35,9 @@ spec fn is_read_from(played: Game, drops: [SavedDrop]) -> Bool {
     and if drops.get(played.moves.size) is some(next) {
       played.is_won()
         or not words.all.has(next.word)
-        or (played.way == :chain and chain.refusal(played.words(), next.word) is not none)
+        or (played.way == :chain
+          and chain.refusal(played.words(), next.word) is not none
+          and not chain.was_free_to_follow(played.words(), next.word))
         or not Point { x: next.x, y: next.y }.is_on_milk()
     }
 }
@@ -59,7 +61,7 @@ fn restored(number: DishNumber, way: Way, drops: [SavedDrop]) -> Game {
     invariant every i, move in game.moves { is_saved_as(move.drop, drops[i]) }
 
     word = words.find(drop.word) else break
-    if not game.play(Drop { word, at: Point { x: drop.x, y: drop.y } }) { break }
+    if not game.play_saved(Drop { word, at: Point { x: drop.x, y: drop.y } }) { break }
   }
 
   game

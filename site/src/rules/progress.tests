@@ -66,7 +66,7 @@ test "the next dish goes round the message before it goes on" {
   expect progress.next_unsolved(13, :free) == 14 and progress.extra_dishes() == [13, 14, 15]
 }
 
-fn saved_drops(texts: [Str]) -> List<SavedDrop> { texts.map(text => saved(drop_of(text))) }
+fn saved_drops(texts: [Text]) -> List<SavedDrop> { texts.map(text => saved(drop_of(text))) }
 
 test "a chain reads back as a chain, won or not" {
   var progress = Progress {}
@@ -95,4 +95,20 @@ test "a saved chain is read only as far as it keeps the rules, so a broken one i
   longer = chain_of(["zigzag", "grunt", "tour", "reef"])
   progress.record(1, longer)
   expect progress.best_game(1, :chain) == longer
+}
+
+test "the original list excuses only a break that could have been played with it" {
+  chains: List<List<Text>> = [
+    ["fix", "zip"],
+    ["fix", "xylophone", "equinox", "fix"],
+    ["fix", "xylophone", "equinox", "zones"],
+    ["asked", "deaf", "fix", "xylophone", "equinox", "zip"],
+    ["fix", "xylem", "mix", "xylophone", "equinox", "zip"],
+  ]
+
+  var progress = Progress {}
+  for texts in chains {
+    progress.unfinished[1] = saved_drops(texts)
+    expect progress.game_to_open(1, :chain).words() == texts[..texts.size - 1]
+  }
 }

@@ -72,3 +72,15 @@ test "chains that were saved before X had new words are all still there" {
   wait(300ms)
   expect tab.texts(css("#chain li")) == ["fix", "xylophone", "equinox", "zip", "pat", "things"]
 }
+
+test "a word that Undo takes back from an old chain isn't offered, if it can't be dropped again" {
+  set_time_limit(120s)
+  tab = open_chain()
+  tab.store(:local, "chain_progress", old_chains.utf8_lossy())
+  for _ in 0..2 { tab.click("Undo") }
+  expect prompt_of(tab) == "ZIP can't come next. The word must begin with X." and offered(tab) == []
+
+  // Pressing a letter empties the field, and pressing it again brings back the words to try.
+  for _ in 0..2 { tab.click("Find words with N") }
+  expect tab.is_visible("Words to try") and offered(tab) == ["xenon", "xylem"]
+}

@@ -58,20 +58,17 @@ pub fn Game.refusal(self, word: Word) -> Refusal? {
 
 // The words to choose the next from, with the shortest first.
 pub fn Game.choices(self) -> List<Text> {
-  // A chain's are just the words that it can drop.
-  claim if @way == :chain {
-    (every text in result { words.all.has(text) }) and every word: Word {
-      result.has(word.text) == (not @is_won() and @refusal(word) is none)
-    }
-  }
+  // They're just the words that it can drop.
+  claim every text in result { words.all.has(text) }
+  claim every word: Word { result.has(word.text) == (not @is_won() and @refusal(word) is none) }
 
   // There's always one, until it's won or has used the whole list.
   claim if @way == :chain and result.is_empty() {
     @is_won() or every text in words.all { @words().has(text) }
   }
 
-  if @way == :free { return words.shortest_first }
-  if @is_won() { [] } else { chain.choices(@words()) }
+  if @is_won() { return [] }
+  if @way == :free { words.shortest_first } else { chain.choices(@words()) }
 }
 
 // The move that a drop would make, without making it.

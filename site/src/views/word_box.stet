@@ -28,6 +28,9 @@ live offer = if session.refusal is not none {
 
 fn given_first(take found: List<Text>) -> List<Text> {
   given = soap.given else return found
+
+  // Undo can take back a word that only the original list allowed.
+  if not @choices.has(given) { return found }
   found.retain(word => word != given)
   found.insert(0, given)
   found.truncate(finder.most_offered)

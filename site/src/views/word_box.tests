@@ -1,5 +1,5 @@
 import test_tabs { css, role, wait }
-import ../player { click_milk, drop, floats_at, offered, open_game, prompt_of }
+import ../player { click_milk, drop, floats_at, offered, open_game, prompt_of, solve_first_dish }
 
 with test_tabs
 
@@ -92,4 +92,12 @@ test "dish 11 takes its own target" {
   expect tab.texts(css("#score")) == ["1 drop · par 8"]
   expect floats_at(tab, -8, -849) == "a target letter"
   expect floats_at(tab, -663, -30) == "a target letter"
+}
+
+test "no word is offered while a winning drop's letters are still moving" {
+  set_time_limit(120s)
+  tab = open_game(is_animated: true)
+  expect not offered(tab).is_empty()
+  solve_first_dish(tab)
+  expect tab.is_visible("Soap word") and offered(tab) == [] and not tab.is_visible("No word fits.")
 }

@@ -52,6 +52,13 @@
   scrollbar-width: thin;
 }
 
+/* In a short window the chain takes its room from the list. The box's height is fixed, so a longer
+   prompt does too, and Undo, Start over and Hint stay in view. */
+@media (min-width: 821px) and (max-height: 819px) {
+  .chained { grid-template-rows: auto auto auto minmax(0, 1fr); height: 13rem; margin-top: -0.5rem }
+  .chained p { margin: 0 }
+}
+
 b {
   color: #111a27;
   text-decoration: underline 3px var(--dye);

@@ -76,7 +76,7 @@ pub action beckon() {
 }
 
 pub view WordBox() {
-  <div class="word-box" class.beckoning={beckon.running}>
+  <div class="word-box" class.chained={session.way == :chain} class.beckoning={beckon.running}>
     <p id="prompt" role="status">{@prompt}</p>
     <p id="offer" class="caption">{@offer.heading}</p>
     <Combobox

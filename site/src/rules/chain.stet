@@ -19,6 +19,15 @@ pub spec fn may_follow(earlier: [Text], word: Str) -> Bool {
     }
 }
 
+// The same exception, as it was before any words were added: the chain has none of those, and the
+// original list has no unused word that links.
+pub spec fn follows_a_spent_letter(earlier: [Text], word: Str) -> Bool {
+  not earlier.has(word)
+    and (every new in words.added { new != word and not earlier.has(new) })
+    and earlier.last() is some(last)
+    and every other in words.original { earlier.has(other) or not links(last, other) }
+}
+
 spec fn links(before: Str, after: Str) -> Bool {
   before.size > 0 and after.size > 0 and after[0] == before[before.size - 1]
 }
@@ -54,14 +63,9 @@ pub fn refusal(earlier: [Text], word: Str) -> Refusal? {
   :must_begin_with(try next_letter(earlier))
 }
 
-// Whether the word could follow those before any were added to the list, because their last letter
-// had run out. The letter may have new words now, but that shouldn't cost anyone a saved game.
+// A letter that ran out may have new words now, but that shouldn't cost anyone a saved game.
 pub fn was_free_to_follow(earlier: [Text], word: Str) -> Bool {
-  claim result
-    == (not earlier.has(word)
-      and (every new in words.added { new != word and not earlier.has(new) })
-      and earlier.last() is some(last)
-      and every other in words.original { earlier.has(other) or not links(last, other) })
+  claim result == follows_a_spent_letter(earlier, word)
 
   if earlier.has(word) or words.added.any(new => new == word or earlier.has(new)) { return false }
   last = earlier.last() else return false

@@ -25,7 +25,7 @@ pub type Game { pub readonly start: Dish, pub readonly way: Way, pub readonly mo
   claim @way == :free or every i, move in @moves {
     before = @moves[..i].map(earlier => earlier.drop.word.text)
     chain.may_follow(before, move.drop.word.text)
-      or chain.was_free_to_follow(before, move.drop.word.text)
+      or chain.follows_a_spent_letter(before, move.drop.word.text)
   }
 
 pub fn Game.new(take start: Dish, way: Way = :free) -> Game { Game { start, way, moves: [] } }
@@ -60,7 +60,9 @@ pub fn Game.refusal(self, word: Word) -> Refusal? {
 pub fn Game.choices(self) -> List<Text> {
   // They're just the words that it can drop.
   claim every text in result { words.all.has(text) }
-  claim every word: Word { result.has(word.text) == (not @is_won() and @refusal(word) is none) }
+  claim every word: Word {
+    result.has(word.text) == (not @is_won() and @refusal(word) is none)
+  }
 
   // There's always one, until it's won or has used the whole list.
   claim if @way == :chain and result.is_empty() {
@@ -68,7 +70,7 @@ pub fn Game.choices(self) -> List<Text> {
   }
 
   if @is_won() { return [] }
-  if @way == :free { words.shortest_first } else { chain.choices(@words()) }
+  if @way == :free { words.all.sorted_by(text => text.size) } else { chain.choices(@words()) }
 }
 
 // The move that a drop would make, without making it.
@@ -116,7 +118,7 @@ pub fn Game.play_saved(edit self, drop: Drop) -> Bool {
     == (drop.at.is_on_milk()
       and not old @is_won()
       and (old @refusal(drop.word) is none
-        or chain.was_free_to_follow(old @words(), drop.word.text)))
+        or chain.follows_a_spent_letter(old @words(), drop.word.text)))
   claim if result { @drops() == old @drops() + [drop] } else { identical(self, old self) }
   claim @start == old @start and @way == old @way and @moves[..old @moves.size] == old @moves
 

@@ -37,7 +37,7 @@ spec fn is_read_from(played: Game, drops: [SavedDrop]) -> Bool {
         or not words.all.has(next.word)
         or (played.way == :chain
           and chain.refusal(played.words(), next.word) is not none
-          and not chain.was_free_to_follow(played.words(), next.word))
+          and not chain.follows_a_spent_letter(played.words(), next.word))
         or not Point { x: next.x, y: next.y }.is_on_milk()
     }
 }

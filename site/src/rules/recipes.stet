@@ -37,7 +37,7 @@ pub fn pour(number: DishNumber) -> Dish {
 }
 
 fn any_target(edit rng: Rng) -> Word {
-  fitting = words.original.filter(word => 5 <= word.size <= 7)
+  fitting = words.all.filter(word => 5 <= word.size <= 7 and not words.added.has(word))
   listed(rng.choice(fitting) else panic("the list has such words"))
 }
 

@@ -39,14 +39,18 @@ pub fn spares(word: Str, target: Str) -> Bool {
   target.bytes.all(letter => appearances(word, letter) == 0)
 }
 
+// Dishes are poured by this, so it leaves out the added words.
+fn clears(word: Str, letter: Letter, target: Str) -> Bool {
+  appearances(word, letter) > 0 and spares(word, target) and not added.has(word)
+}
+
 // Whether some original word pushes this letter and spares the target.
 pub fn can_be_cleared(letter: Letter, target: Str) -> Bool {
-  claim result == any word in original { appearances(word, letter) > 0 and spares(word, target) }
-  claim if result {
-    any word in all { appearances(word, letter) > 0 and spares(word, target) }
+  claim result == any word in all {
+    appearances(word, letter) > 0 and spares(word, target) and not added.has(word)
   }
 
-  original.any(word => appearances(word, letter) > 0 and spares(word, target))
+  all.any(word => clears(word, letter, target))
 }
 
 // The first original word that pushes this letter and spares the target.
@@ -56,7 +60,5 @@ pub fn clearing(letter: Letter, target: Str) -> Word? {
     word.text.bytes.has(letter) and every other in target.bytes { not word.text.bytes.has(other) }
   }
 
-  Word {
-    text: try original.first_where(word => appearances(word, letter) > 0 and spares(word, target)),
-  }
+  Word { text: try all.first_where(word => clears(word, letter, target)) }
 }

@@ -50,8 +50,8 @@ A win counts only for the way that it was played in. Start over and its Undo, Se
 following another tab, the shelf, Next dish and the whole message all go by the way that's on. The
 saved picture of a chain says "Word chain". A saved chain is read only as far as it keeps the rules.
 
-In a window of 1280 by 720, the whole dish, the field, Undo, Start over and Hint are in view in both
-ways, however long a chain is. To make room, a chain shows two rows of words there, and the rest scroll.
+In a window of 1280 by 720, the whole dish, the field, Undo, Start over and Hint are in view,
+however long the chain is. To make room, the list shows two rows of words there, and scrolls.
 
 ## The word list
 
@@ -61,10 +61,11 @@ there's no rule for endings: COMPUTER is listed, and COMPUTERS isn't.
 Forty of them, such as WORDS, RUNNING and XENON, were added after people had saved games. They're
 dropped, offered and hinted like any other, so some pars have moved. No saved game is lost by it:
 
-- Dishes are still poured from the original 4,147, so each is as it was, and no added word is a target.
-- A chain could once go on with any letter after FIX, XYLOPHONE and EQUINOX, since X had run out. A
-  saved chain is judged by the original list too, up to its first added word, so it's still read whole,
-  and a win is still a win. A save has no date, so that goes for one that's written by hand as well.
+- Dishes are still poured from the original 4,147. So each is as it was, and no added word is a
+  target.
+- A chain could once go on with any letter after FIX, XYLOPHONE and EQUINOX, since X had run out. Up
+  to its first added word, a saved chain may keep the rules by the original list. So it's still read
+  whole, and a win is still a win. A save has no date, so that goes for an altered one too.
 - Every new drop goes by the whole list, even in such a chain. So if Undo takes back a word that
   followed a letter that had run out, and the letter has new words, it can't be dropped there again.
 
@@ -89,11 +90,14 @@ These are **proved**, in site/src/rules. The dish's radius is 1000 units, and a 
 - Each move in a game is its word's pushes, away from the place of its drop, on the dish that the
   move before it left. A drop makes the very move that was forecast for it, and a solved dish takes
   no more. Undoing a drop takes back the last move and nothing else.
-- Every word chain keeps the chain's rules, whether it's played, undone or read from a save. A
-  listed word is refused just when it breaks them, and then it has no forecast. Until a chain is won
-  or has used the whole list, there's a word that it can drop. Free play refuses no listed word.
-- The word finder gives a chain only words that it can drop, and its words to try are never empty
-  while there's one. That the panel shows these, and the word that Undo or Hint adds, is only tested.
+- Every word chain keeps the chain's rules, whether it's played, undone or read from a save, though
+  a saved word may follow a letter that had run out in the original list, as above. A new drop of a
+  listed word is refused just when it breaks them by the whole list, and then it has no forecast.
+  Until a chain is won or has used the whole list, there's a word that it can drop. Free play
+  refuses no listed word.
+- In both ways, the word finder gives only words that can be dropped just then, and its words to try
+  are never empty while there's one. That the panel shows these, and the word that Undo or Hint
+  adds, is only tested.
 - Recording a win keeps it, unless that dish has a shorter one, which it never replaces. An
   unfinished game changes no best win, and no other dish gains or loses a win or an attempt.
 - Giving up a game removes the saved attempt just when it's that very game. Bringing an attempt back
@@ -129,15 +133,17 @@ These are **only tested**:
 - A letter that's hemmed in can be freed. After careless play, soap behind it at the rim always did
   that. In the tightest layout that a search could find it doesn't, but soap elsewhere does.
 - An old save's 20 wins are still wins, in the rules and in the page. The whole word list, the first
-  200 dishes and about 2,000 drops are pinned too.
+  200 dishes and about 2,000 drops are pinned too. Chains that were saved before the forty words
+  were added are read whole, even one of the whole original list.
 - The same drops leave the same picture, dye is shed along a letter's way, and Undo puts it back.
 - A tab plays the attempt that's saved for its dish, so it follows another tab's drops there, unless
   it's looking at the best win. A look changes no saved win or attempt.
 - Undo after Start over or Play again puts back the game and its dye, for just as long as it's on
   offer. Random play in two tabs is compared with a model of what each shows and what's saved.
 - All that the page shows and does: the drawing, the word finder, the score, the shelf, saving, and
-  the mouse, touch and keys. The letters on the beads and tiles are read back from their pixels, by
-  shapes that were taken from Liberation Serif, so those tests may fail with another font.
+  the mouse, touch and keys, and what fits the window. The letters on the beads and tiles are read
+  back from their pixels, by shapes that were taken from Liberation Serif, so those tests may fail
+  with another font.
 - The saved PNG has the finished dye and the target as its title. Its two smaller lines are seen to
   be there, and a chain's last line to be longer. Their wording is tested apart from the picture.
 - Of the sound, only the notes and the switch.
@@ -159,7 +165,7 @@ These are **only tested**:
   this tab then follows that attempt.
 - An attempt that another tab has won or given up stays on show here, but is no longer saved. So See
   your best has no way back to it.
-- See your best isn't offered while a winning drop's letters are still moving.
+- Neither See your best nor any word is offered while a winning drop's letters are still moving.
 - A dish that has both a win and an attempt opens at the attempt. Its letters are in place at once,
   and its dye takes some seconds to catch up.
 - The way last chosen is the last in any tab, so a reload can bring in another tab's choice, as it
@@ -172,7 +178,9 @@ These are **only tested**:
 
 A saved game is only its drops. So changing the word list, how dishes are poured or how letters are
 pushed can turn people's wins back into unsolved dishes. The tests in rules/old_saves.tests fail at
-such a change, and so shouldn't be updated to fit it.
+such a change, and so shouldn't be updated to fit it. words.txt is the original list, and must stay
+as it is. The forty are in added_words.txt. More words there would change no dish, but could cut
+short a chain that's saved from now on, unless today's list is allowed for as the original is.
 
 ## The code
 

@@ -71,55 +71,63 @@ dropped, offered and hinted like any other, so some pars have moved. No saved ga
 
 ## The rules it keeps
 
-These are **proved**, in site/src/rules. The dish's radius is 1000 units, and a letter's is 62.
+These are **proved**, in site/src/rules. The proofs cover the rules, and not the page around them.
+So it's only tested that each click, key and button uses the right rule, and that the letters, arrows
+and words on the screen are the ones that the rules gave.
+
+Drops, in a dish whose radius is 1000 units:
 
 - Only a word from the built-in list can be dropped, and only on the milk. Every dish's target is
   in that list.
 - A letter that isn't in the dropped word doesn't move. One that is gets exactly one push for each
-  time it appears, and no push brings it nearer to the soap.
-- If its landing place is free, a pushed letter goes straight away from the soap by its whole
-  stride, give or take a unit. A stride is at most 400 and over 70, and is longer nearer the soap.
-  Otherwise the letter settles somewhere free that's farther from the soap, and it stays put only if
-  every place that it tries is ruled out. The stride's exact figures, where the rim stops a letter,
-  which places it tries and that it takes the nearest are only tested, and so is how far off it ends.
+  time it appears, and no push leaves it nearer to the soap.
+- With room to land, a pushed letter goes straight away from the soap, by about 70 to 400 units, and
+  further the nearer the soap is. The exact distances are only tested.
+- If the rim, the ring's line or another letter is where it would land, it tries other places, and
+  takes a clear one that's farther from the soap. It stays put only if it finds none. That it ends
+  close to where it was going is only tested.
+- No part of a letter comes to rest outside the dish, on another letter or across the ring's line,
+  and there's milk to drop soap on all round every letter.
 - The ring wins exactly when it holds the target's letters, counting repeats, and nothing else. Each
   of those is then wholly inside the ring, and each stray is wholly outside.
-- No part of a letter comes to rest outside the dish, on another letter or across the ring's line,
-  and there's milk to drop soap on all round every letter. Where letters lie is claimed by
-  shapes.stet, which shares no arithmetic or constant with the code.
-- Each move in a game is its word's pushes, away from the place of its drop, on the dish that the
-  move before it left. A drop makes the very move that was forecast for it, and a solved dish takes
-  no more. Undoing a drop takes back the last move and nothing else.
-- Every word chain keeps the chain's rules, whether it's played, undone or read from a save, though
-  a saved word may follow a letter that had run out in the original list, as above. A new drop of a
-  listed word is refused just when it breaks them by the whole list, and then it has no forecast.
-  Until a chain is won or has used the whole list, there's a word that it can drop. Free play
-  refuses no listed word.
-- In both ways, the word finder gives only words that can be dropped just then, and its words to try
-  are never empty while there's one. That the panel shows these, and the word that Undo or Hint
-  adds, is only tested.
-- Recording a win keeps it, unless that dish has a shorter one, which it never replaces. An
-  unfinished game changes no best win, and no other dish gains or loses a win or an attempt.
-- Giving up a game removes the saved attempt just when it's that very game. Bringing an attempt back
-  saves that very game, unless another has been saved there since, and bringing a win back saves
-  nothing. Neither changes a saved win, or any other attempt. That Start over, Play again and Undo
-  use these is only tested.
-- A recorded win or attempt reads back as the very same game, and saved drops count as a win only if
-  playing them by their way's rules solves that dish. This stops at the record. Its trip through JSON
-  and the browser's storage, and that the page keeps a game under its own dish's number and its own
-  way, are only tested.
-- The dish that's chosen to come next has no win yet, and is past the message only once all twelve of
-  its dishes have one. The whole message is given just then. That the page uses these is only tested.
+- A drop does just what was forecast for it, to the dish as the last drop left it. A solved dish
+  takes no more drops. Undoing a drop takes back the last one and nothing else.
+
+Words:
+
+- Until a dish is solved, free play takes any listed word, and a chain takes just those that keep
+  its rules. A word that's refused has no forecast.
+- Every chain keeps those rules, whether it's played, undone or read from a save. The one exception
+  is a saved word that follows a letter that had run out in the original list (see The word list).
+- Until a chain is won or has used the whole list, there's a word that it can drop.
+- The word finder offers only words that can be dropped just then, and while there's one, it has
+  some words to try. That a search finds the words it should is only tested. So is the word that
+  Undo or Hint puts in the field.
+
+Saved games. These proofs are about the record of progress that the page holds. It's only tested
+that the browser stores that record and gives it back, that tabs share it, and that the page files
+each game under the right dish and way.
+
+- A win is kept, unless that dish has a shorter one, which it never replaces. An unfinished game
+  changes no best win. Saving one dish changes no other dish's win or attempt.
+- A saved win or attempt reads back as the very same game. Saved drops count as a win only if
+  playing them again, by the rules above, solves that dish.
+- Start over and Play again remove the saved attempt only if it's the game that's being cleared.
+  Undo then saves that attempt again, unless another has been saved there since. None of them
+  changes a saved win or any other attempt.
+- Next dish goes to a dish that has no win, and past the message only once all twelve of its dishes
+  are won. The whole message is given when all twelve are won, and not before.
 
 These are **checked each time a dish is poured**, and it's proved that no dish gets past the check:
 
 - The target's letters are all afloat with none to spare, and each stray is in some listed word that
   has none of them. It's proved that no drop changes that.
 - For each stray there's a drop that really moves it, and leaves all the target's letters where they
-  are. That's of the dish as it's poured, since a player can crowd a stray later, and a chain may
-  have to work its way round to such a word, or may have used it.
+  are. That's promised only for the first drop. Later a player can crowd a stray, and a chain may
+  have used such a word, or find it hard to reach: no listed word ends in J, Q or V.
 
-The proofs are about calls that return. Those about dishes and saving assume that pouring does.
+It isn't proved that a dish can be won, or that pouring one always finishes. The proofs about dishes
+and saved games assume that it finishes.
 
 These are **only tested**:
 
@@ -187,7 +195,8 @@ short a chain that's saved from now on, unless today's list is allowed for as th
 In site/src:
 
 - rules/ has the game, with no page in it. Start with dish.stet. chain.stet has the rules of Word
-  chain. shapes.stet and rounding.stet are only for the proofs.
+  chain. shapes.stet and rounding.stet are only for the proofs. shapes.stet says where a letter lies,
+  as a disc with a radius of 62, and shares no arithmetic or constant with the code.
 - art/ turns moves into marbled dye, paint and notes. Dye is kept as outlines that currents stretch.
 - session.stet, soap.stet, aiming.stet, saving.stet and speaker.stet hold the page's state.
   two_tabs.tests has a plain model of it.

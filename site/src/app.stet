@@ -1,9 +1,18 @@
 // Soap Words in Milk: drop words into a dish, and herd the letters that flee from them.
+import worker
+import ./aiming
 import ./session
 import ./soap
 import ./views/board { Board }
 import ./views/panel { Panel }
 import ./views/shelf { Shelf }
+import ./views/victory
+
+// The page's shared workers take jobs in turn, so they're only for what the player is waiting on.
+// Any other job needs a worker of its own.
+claim never uses worker.Workers except [
+  aiming.find_chain_hint, session.find_par, victory.save_picture, worker.keep, worker.Kept.run,
+]
 
 view Page() {
   <main on.keydown={start_typing(event)}>

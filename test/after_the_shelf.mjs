@@ -35,7 +35,9 @@ async function time_hint_and_par(tab, number) {
   return await seconds_until(async () => await word(tab) !== "" && await has_par(tab))
 }
 
+// The dish plays its win again as it opens, which would slow only the first of two timings.
 async function time_saving(tab) {
+  await seconds_until(() => tab.run(() => !document.querySelector("#recipe [aria-current=true]")))
   await tab.run(() => scrollTo(0, 0))
   await press(tab, "Save the picture")
   return await seconds_until(() => tab.take_download("soap-words-one.png"))
@@ -52,11 +54,13 @@ async function compare(tab, name, wins, time_job) {
   assert(after <= usual + most_extra_seconds, `${name} had to wait for the shelf`)
 }
 
+// Scrolls to a dish on the shelf, and waits until every picture that's in view has been painted.
 async function stop_at(tab, number) {
-  await tab.run(index => document.querySelectorAll(".shelf canvas")[index].scrollIntoView(), number - 1)
-  await seconds_until(() => tab.run(index => {
-    return document.querySelectorAll(".shelf canvas")[index].getContext("2d").getImageData(160, 160, 1, 1).data[3] === 255
-  }, number - 1))
+  await tab.run(number => document.querySelectorAll(".shelf canvas")[number - 1].scrollIntoView(), number)
+  await seconds_until(() => tab.run(() => [...document.querySelectorAll(".shelf canvas")].every(canvas => {
+    const { top, bottom } = canvas.getBoundingClientRect()
+    return bottom <= 0 || top >= innerHeight || canvas.getContext("2d").getImageData(160, 160, 1, 1).data[3] === 255
+  })))
 }
 
 await with_tab(process.env.SITE, async tab => {

@@ -11,7 +11,11 @@ import ./views/victory
 // The page's shared workers take jobs in turn, so they're only for what the player is waiting on.
 // Any other job needs a worker of its own.
 claim never uses worker.Workers except [
-  aiming.find_chain_hint, session.find_par, victory.save_picture, worker.keep, worker.Kept.run,
+  aiming.find_chain_hint,
+  session.find_par,
+  victory.save_picture,
+  worker.keep,
+  worker.Kept.run,
 ]
 
 view Page() {

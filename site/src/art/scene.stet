@@ -50,11 +50,14 @@ pub fn Scene.rewind(edit self, moves: Int) {
 // The dye that a game leaves once everything is still.
 pub fn picture(game: Game, spacing: F64) -> Marbling {
   var marbling = currents.first_dye(game.start, spacing)
-  for i, move in game.moves {
-    for tick in 0..timeline.end(move) {
-      currents.stir(edit marbling, game.dish_after(i), move, tick)
-    }
-  }
-
+  for i in 0..game.moves.size { stir_by_move(edit marbling, game, i) }
   marbling
+}
+
+// Stirs the dye by one of the game's moves, from its first tick to its last.
+pub fn stir_by_move(edit marbling: Marbling, game: Game, index: Int) {
+  move = game.moves[index]
+  for tick in 0..timeline.end(move) {
+    currents.stir(edit marbling, game.dish_after(index), move, tick)
+  }
 }

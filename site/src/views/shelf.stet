@@ -1,6 +1,8 @@
 // Every dish in a row, where the solved ones show their pictures and spell out the message.
 import browser
 import worker
+import ../art/currents
+import ../art/marbling { Marbling }
 import ../art/milk_painter { paint_milk, start_frame }
 import ../art/scene
 import ../rules/game { Game }
@@ -61,9 +63,20 @@ view Saucer(number: DishNumber) {
 
 fn blanks(number: DishNumber) -> Text { "·".repeat(recipes.message.get(number - 1)?.size else 3) }
 
-// A picture takes a while to work out, so it waits until it's scrolled into view.
+// A picture takes a while to work out, so that's done only while it's in view.
 view Picture(game: Game) {
-  var has_been_seen = false
+  var blank_canvas: HTMLCanvasElement? = none
+  var is_in_view = false
+
+  task paint_when_seen {
+    run while @is_in_view and @blank_canvas is not none
+
+    pen = @blank_canvas?.get_context("2d") else return
+    marbling = await work_out(game) else return
+    start_frame(pen)
+    paint_milk(pen, marbling)
+    @blank_canvas = none
+  }
 
   <canvas
     class="milk"
@@ -71,18 +84,28 @@ view Picture(game: Game) {
     height="320"
     aria-hidden="true"
     on.mount={
+      @blank_canvas = element
       IntersectionObserver(entries => {
-        if entries.any(entry => entry.is_intersecting) { @has_been_seen = true }
+        for entry in entries { @is_in_view = entry.is_intersecting }
       }).observe(element)
-      await until @has_been_seen
-      await paint(element, game)
     }
   ></canvas>
 }
 
-fn paint(canvas: HTMLCanvasElement, take game: Game) {
-  pen = canvas.get_context("2d") else return
-  marbling = await worker.run(() => scene.picture(game, thumbnail_spacing)) else return
-  start_frame(pen)
-  paint_milk(pen, marbling)
+var pictures_under_way = 0
+
+// Each picture has a worker of its own, and together they leave a core free for the dish.
+fn work_out(game: Game) -> Marbling? {
+  most_at_once = max(1.0, navigator.hardware_concurrency - 1.0)
+  await until F64(@pictures_under_way) < most_at_once
+  @pictures_under_way += 1
+  on_exit(() => @pictures_under_way -= 1)
+
+  // A browser lets a stopped worker go on with its job for a while, so each job is just one move.
+  var kept = try await worker.keep(() => currents.first_dye(game.start, thumbnail_spacing))
+  for i in 0..game.moves.size {
+    await kept.run((edit dye) => scene.stir_by_move(edit dye, game, i))
+  }
+
+  await kept.run(dye => dye)
 }

@@ -29,6 +29,17 @@ pub fn click_milk(tab: BrowserTab, x: Int, y: Int) {
   tab.pointer_up()
 }
 
+pub fn tap_milk(tab: BrowserTab, x: Int, y: Int) {
+  tab.finger_down(css("#dish"), pixels(tab, x), pixels(tab, y))
+  tab.finger_up()
+}
+
+// Whether all of the target is inside a window of this size.
+pub fn is_in_view(tab: BrowserTab, target: Str, width: Int, height: Int) -> Bool {
+  box = tab.bounding_box(target)
+  0.0 <= box.x <= F64(width) - box.width and 0.0 <= box.y <= F64(height) - box.height
+}
+
 // Drops a word, and waits for the frame that shows it.
 pub fn drop(tab: BrowserTab, word: Str, x: Int, y: Int) {
   tab.type("Soap word", word)

@@ -2,7 +2,7 @@ import json
 import test_tabs { TestColor, becomes_true, css, wait }
 import ../art/png { Picture }
 import ../art/reading
-import ../player { dye_samples, floats_at, open_game, play, solve_first_dish }
+import ../player { dye_samples, floats_at, is_in_view, open_game, play, solve_first_dish, tap_milk }
 import ../rules/game
 import ../rules/progress { Progress }
 import ../rules/recipes { DishNumber }
@@ -188,5 +188,46 @@ test "a key that's still held from the winning drop doesn't skip the win" {
   tab.key_up(key)
   expect tab.is_visible("Gathered")
   tab.press(key)
+  expect tab.is_visible(css("h2", text: "Dish 2"))
+}
+
+const milk = css("#milk")
+
+test "on a small phone the milk is in view through a win, Watch again and Next dish" {
+  set_time_limit(120s)
+  (width, height) = each((375, 553), (360, 560), (667, 375))
+  tab = open_game(is_animated: true, has_touch: true)
+  tab.resize(width, height)
+  for (x, y) in [(700, -300), (500, 500), (-900, 300)] {
+    tab.tap("Hint")
+    expect is_in_view(tab, milk, width, height)
+    tap_milk(tab, x, y)
+  }
+
+  always(() => is_in_view(tab, milk, width, height), () => wait(5s))
+  expect tab.texts(css("#recipe li")) == ["gnu", "duo", "bee"]
+  expect tab.count(css("#recipe [aria-current=true]")) == 0
+  for button in ["Watch again", "Next dish"] {
+    tab.scroll_by(milk, 0.0, 400.0)
+    expect not is_in_view(tab, milk, width, height)
+    tab.tap(button)
+    wait(200ms)
+    expect is_in_view(tab, milk, width, height)
+  }
+
+  expect tab.is_visible(css("h2", text: "Dish 2"))
+}
+
+test "once the letters of a win by keyboard have landed, Enter opens the next dish" {
+  set_time_limit(120s)
+  tab = open_game(is_animated: true)
+  tab.resize(1280, 800)
+  for _ in 0..3 {
+    tab.click("Hint")
+    tab.press("enter")
+  }
+
+  expect becomes_true(5s, () => tab.is_visible("Solved in 3 drops, which is right on par."))
+  tab.press("enter")
   expect tab.is_visible(css("h2", text: "Dish 2"))
 }

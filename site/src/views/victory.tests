@@ -2,7 +2,10 @@ import json
 import test_tabs { TestColor, becomes_true, css, wait }
 import ../art/png { Picture }
 import ../art/reading
-import ../player { dye_samples, floats_at, is_in_view, open_game, play, solve_first_dish, tap_milk }
+import ../player {
+  click_milk, dye_samples, floats_at, is_in_view, open_game, play, solve_first_dish, tap_milk,
+}
+import ../rules/chain { Way }
 import ../rules/game
 import ../rules/progress { Progress }
 import ../rules/recipes { DishNumber }
@@ -230,4 +233,50 @@ test "once the letters of a win by keyboard have landed, Enter opens the next di
   expect becomes_true(5s, () => tab.is_visible("Solved in 3 drops, which is right on par."))
   tab.press("enter")
   expect tab.is_visible(css("h2", text: "Dish 2"))
+}
+
+type Side = Int where 320 <= it <= 1100
+type Scroll = Int where -150 <= it <= 150
+type Means = finger | mouse | key
+
+test "in any window a win leaves the milk where it is, and Watch again and Next dish show it all" (
+  width: Side,
+  height: Side,
+  scroll: Scroll,
+  way: Way,
+  means: Means,
+) {
+  set_time_limit(120s)
+  tab = open_game(has_touch: means == :finger)
+  tab.resize(width, height)
+  tab.click(way.label)
+  play(tab, ["grunt", "tour"])
+  tab.click("Hint")
+  wait(200ms)
+  tab.set_reduced_motion(false)
+  match means {
+    :finger => tap_milk(tab, -900, 300)
+    :mouse => click_milk(tab, -900, 300)
+    :key => tab.press("enter")
+  }
+
+  // The player may scroll before the letters land.
+  tab.scroll_by(milk, 0.0, F64(scroll))
+  before = tab.bounding_box(milk)
+  expect not tab.is_visible("Gathered")
+  tab.set_reduced_motion(true)
+  wait(300ms)
+  expect tab.is_focused("Next dish") and tab.bounding_box(milk) == before
+
+  for button in ["Watch again", "Next dish"] {
+    tab.scroll_by(milk, 0.0, 2000.0)
+    match means {
+      :finger => tab.tap(button)
+      :mouse => tab.click(button)
+      :key => tab.press_in(button, "enter")
+    }
+
+    wait(200ms)
+    expect is_in_view(tab, milk, width, height)
+  }
 }

@@ -2,6 +2,7 @@
 .board {
   position: relative;
   aspect-ratio: 1;
+  scroll-margin: 0.5rem;
   border-radius: 50%;
   background: linear-gradient(150deg, #ffffff, #dfe6ea 55%, #aebcc6);
   box-shadow:

@@ -11,7 +11,7 @@ import ../soap
 import ./word_box
 
 pub view Board() {
-  <div class="board">
+  <div id="board" class="board">
     <canvas id="milk" class.finished={session.shows_victory} aria-hidden="true"></canvas>
     <canvas
       id="dish"

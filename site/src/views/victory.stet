@@ -1,4 +1,5 @@
 // What takes the place of the controls once a dish is solved.
+import browser
 import icons { Icon }
 import worker
 import ../art/poster
@@ -14,13 +15,17 @@ pub view Victory() {
     <h3>"Gathered"</h3>
     <p class="won-word">{session.game.start.target.upper_ascii()}</p>
     <p id="verdict" role="status">{tally.verdict(session.game.moves.size, session.par)}</p>
-    // The Space that made the winning drop may still be held down.
+    // This takes the focus without `autofocus`, which would scroll a small screen away from the
+    // milk. The Space that made the winning drop may still be held down.
     <button
       class="primary"
-      autofocus
       aria-describedby="verdict"
+      on.mount={element.focus(prevent_scroll: true)}
       on.keydown={if event.repeat and event.key == " " { event.prevent_default() }}
-      on.click={session.open_next()}
+      on.click={
+        session.open_next()
+        Window.scroll_into_view("board")
+      }
     >
       "Next dish"
       <Icon name={icons.arrow_right}/>
@@ -49,7 +54,14 @@ view Keepsakes() {
       <Icon name={icons.download}/>
       "Save the picture"
     </button>
-    <button on.click={session.watch_again()}><Icon name={icons.play}/>"Watch again"</button>
+    <button
+      on.click={
+        session.watch_again()
+        Window.scroll_into_view("board")
+      }
+    >
+      <Icon name={icons.play}/>"Watch again"
+    </button>
     if session.is_seeing_best and session.has_saved_attempt {
       <button on.click={session.open(session.number)}>
         <Icon name={icons.arrow_left}/>"Back to your attempt"

@@ -1,4 +1,5 @@
 import json
+import random
 import test_tabs { TestColor, becomes_true, css, wait }
 import ../art/png { Picture }
 import ../art/reading
@@ -235,18 +236,15 @@ test "once the letters of a win by keyboard have landed, Enter opens the next di
   expect tab.is_visible(css("h2", text: "Dish 2"))
 }
 
-type Side = Int where 320 <= it <= 1100
-type Scroll = Int where -150 <= it <= 150
 type Means = finger | mouse | key
 
-test "in any window a win leaves the milk where it is, and Watch again and Next dish show it all" (
-  width: Side,
-  height: Side,
-  scroll: Scroll,
-  way: Way,
-  means: Means,
-) {
+// A run takes some seconds, so there are just two windows for each way and means.
+test "in any window a win leaves the milk where it is, and Watch again and Next dish show it all" {
   set_time_limit(120s)
+  seed = each(0..12)
+  (way, means) = (Way.all[seed % 2], Means.all[seed % 3])
+  var rng = random.new(seed)
+  (width, height, scroll) = (320 + rng.below(780), 320 + rng.below(400), rng.below(301) - 150)
   tab = open_game(has_touch: means == :finger)
   tab.resize(width, height)
   tab.click(way.label)

@@ -1,5 +1,8 @@
 import test_tabs { css, role, wait }
-import ../player { click_milk, drop, floats_at, offered, open_game, prompt_of, solve_first_dish }
+import ../player {
+  click_milk, drop, floats_at, offered, open_game, prompt_of, score, solve_first_dish,
+  surface_color,
+}
 
 with test_tabs
 
@@ -80,6 +83,31 @@ test "Enter never swaps a whole word, however it got into the field" {
   word = tab.value("Soap word")
   tab.press_in("Soap word", "enter")
   expect tab.value("Soap word") == word and tab.is_focused(css("#dish"))
+}
+
+test "Enter keeps a hint's word and its cross, though another word was picked before" {
+  set_time_limit(120s)
+  (way, picked, hinted) = each(("Free play", "ado", "gnu"), ("Word chain", "bag", "unplug"))
+  tab = open_game()
+  for target in [way, role(:option, picked), "Hint"] { tab.click(target) }
+  wait(200ms)
+  tab.click("Soap word")
+  tab.press("enter")
+  wait(200ms)
+  expect tab.value("Soap word") == hinted and prompt_of(tab).ends_with("Try it on the cross.")
+  expect surface_color(tab, 700, -300).a == 255
+  tab.press("enter")
+  wait(200ms)
+  expect score(tab) == "1 drop" and floats_at(tab, 183, -168) == "a target letter"
+}
+
+test "Enter keeps the word that Undo gave back, though another was picked before" {
+  set_time_limit(120s)
+  tab = open_game()
+  drop(tab, "gnu", 700, -300)
+  for target in [role(:option, "ace"), "Undo", "Soap word"] { tab.click(target) }
+  tab.press("enter")
+  expect tab.value("Soap word") == "gnu" and score(tab) == "0 drops"
 }
 
 test "dish 11 takes its own target" {

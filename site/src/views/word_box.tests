@@ -1,8 +1,10 @@
-import test_tabs { css, role, wait }
+import random
+import test_tabs { BrowserTab, css, role, wait }
 import ../player {
   click_milk, drop, floats_at, offered, open_game, prompt_of, score, solve_first_dish,
   surface_color,
 }
+import ../rules/chain { Way }
 
 with test_tabs
 
@@ -128,4 +130,52 @@ test "no word is offered while a winning drop's letters are still moving" {
   expect not offered(tab).is_empty()
   solve_first_dish(tab)
   expect tab.is_visible("Soap word") and offered(tab) == [] and not tab.is_visible("No word fits.")
+}
+
+type Choosing = click_word | arrow | arrow_and_enter | type_letter | press_letter | hint | drop_word
+
+fn choose(tab: BrowserTab, step: Choosing, edit rng: random.Rng) {
+  word = rng.choice(offered(tab))
+  match step {
+    :click_word => tab.click(role(:option, word else return))
+    :arrow => tab.press_in("Soap word", "down")
+    :arrow_and_enter => for key in ["down", "down", "enter"] { tab.press_in("Soap word", key) }
+    :type_letter => tab.type("Soap word", (word else return).first_bytes(1))
+    :press_letter => tab.click("Find words with G")
+    :hint => tab.click("Hint")
+    :drop_word => drop(tab, word else return, 0, 0)
+  }
+
+  wait(100ms)
+}
+
+test "whatever was chosen before, Enter keeps what Hint or Undo gave, and an arrow picks another" {
+  set_time_limit(180s)
+  seed = each(0..4)
+  var rng = random.new(seed)
+  tab = open_game()
+  tab.click(Way.all[seed % 2].label)
+  for _ in 0..12 {
+    for _ in 0..=rng.below(4) {
+      choose(tab, Choosing.all[rng.below(Choosing.all.size)], edit rng)
+    }
+
+    giver = if tab.is_enabled("Undo") and rng.below(2) == 0 { "Undo" } else { "Hint" }
+    tab.click(giver)
+
+    // A chain's hint comes while the field has the focus.
+    tab.click("Soap word")
+    wait(100ms)
+    (given, said) = (tab.value("Soap word"), prompt_of(tab))
+    expect given != "" and said.ends_with("Try it on the cross.") == (giver == "Hint")
+    tab.hover(role(:option, offered(tab)[1]))
+    tab.press("enter")
+    expect tab.value("Soap word") == given and prompt_of(tab) == said
+    expect tab.is_focused(css("#dish"))
+
+    if rng.below(2) == 0 {
+      for key in ["down", "enter"] { tab.press_in("Soap word", key) }
+      expect tab.value("Soap word") == offered(tab)[1] and offered(tab)[1] != given
+    }
+  }
 }

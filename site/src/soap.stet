@@ -14,6 +14,9 @@ pub var wanted_letters: List<u8> = []
 // A word that Undo or a hint has put in the field. It's offered first, since Enter takes an offer.
 pub var given: Text? = none
 
+// This goes up even when the same word is given again.
+pub var times_given = 0
+
 // The place that a hint gave for this word. It's forgotten as soon as the word changes.
 pub var hinted_place: Point? = none
 
@@ -36,6 +39,7 @@ pub fn give(text: Str) {
   clear()
   @typed = text
   @given = text
+  @times_given += 1
 }
 
 pub fn take_hint(hint: Drop) {

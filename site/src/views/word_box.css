@@ -1,11 +1,10 @@
-/* The combobox draws its field and its list together, so the grid puts the words between them. */
 .word-box {
   display: grid;
   grid-template: "field" "prompt" "offer" "list" 7.3rem / minmax(0, 1fr);
   gap: 0.45rem;
 }
 
-.word-box :global(input) {
+.word-box input {
   grid-area: field;
   width: 100%;
   height: 2.9rem;
@@ -19,12 +18,12 @@
   letter-spacing: 0.04em;
 }
 
-.word-box :global(input::placeholder) { color: #6f7682; font: italic 1.15rem var(--font-heading) }
+.word-box input::placeholder { color: #6f7682; font: italic 1.15rem var(--font-heading) }
 
 .beckoning #prompt { color: var(--gold) }
 
 @media (prefers-reduced-motion: no-preference) {
-  .beckoning :global(input) { animation: shake 160ms 3 }
+  .beckoning input { animation: shake 160ms 3 }
 }
 
 @keyframes shake {

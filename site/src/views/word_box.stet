@@ -1,5 +1,5 @@
 // The field for the soap word, with the list of words under it.
-import widgets/combobox { Combobox }
+import widgets/combobox { Listbox }
 import ../aiming
 import ../art/dyes
 import ../rules/finder
@@ -75,32 +75,54 @@ pub action beckon() {
   await sleep(500ms)
 }
 
+fn pick(word: Str) {
+  soap.pick(word)
+  Window.focus("dish")
+}
+
 pub view WordBox() {
+  live list = combobox.choices(@offer.words, mode: :always_open, on.pick: pick(value))
+
+  // The list stays at the last word that was picked, and Enter would take that one again.
+  task go_to_given_word {
+    restart on soap.times_given
+
+    @list.start_over()
+  }
+
   <div class="word-box" class.chained={session.way == :chain} class.beckoning={beckon.running}>
     <p id="prompt" role="status">{@prompt}</p>
     <p id="offer" class="caption">{@offer.heading}</p>
-    <Combobox
+    <input
       id="word"
+      type="text"
+      role="combobox"
       aria-label="Soap word"
+      aria-autocomplete="list"
+      aria-controls={@list.id}
+      aria-expanded={@list.is_showing}
+      aria-activedescendant={@list.active_id}
       placeholder="Type a soap word"
+      autocomplete="off"
       autocapitalize="none"
       spellcheck="false"
       maxlength="20"
-      mode={:always_open}
+      value={soap.typed}
+      on.input={
+        soap.type_in(value)
+        @list.start_over()
+      }
+      on.keydown={_ = @list.press(event)}
+      on.blur={@list.close()}
+    />
+    <Listbox
+      list={@list}
       popup_label={@offer.heading}
       option_class="soap"
-      text={soap.typed}
-      options={@offer.words}
       checked={[soap.spelling]}
-      no_options=""
-      on.input={soap.type_in(value)}
-      on.pick={
-        soap.pick(value)
-        Window.focus("dish")
-      }
     >
       view row(word) { <Spelled word={word}/> }
-    </Combobox>
+    </Listbox>
     if session.refusal is not none {
       <p class="no-words">"Type another word, or clear the field for words to try."</p>
     } else if @offer.words.is_empty() and not session.game.is_won() {

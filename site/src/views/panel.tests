@@ -1,6 +1,13 @@
-import test_tabs { css, wait }
-import ../player { click_milk, drop, open_chain, open_game, play, solve_first_dish, surface_color }
-import ../rules/samples { all_but_xylophone }
+import json
+import test_tabs { BrowserTab, css, wait }
+import ../player {
+  click_milk, drop, is_in_view, open_chain, open_game, play, score, solve_first_dish, surface_color,
+}
+import ../rules/chain { Way }
+import ../rules/game
+import ../rules/progress { Progress }
+import ../rules/recipes { DishNumber }
+import ../rules/samples { all_but_xylophone, long_chain }
 
 with test_tabs
 
@@ -107,4 +114,33 @@ test "the page goes on while a chain's hint is found, and a late hint replaces n
 
   wait(2s)
   expect tab.value("Soap word") == if meanwhile == "typed" { "milk" } else { "" }
+}
+
+// Opens a dish after this many drops that don't win.
+fn open_attempt(way: Way, number: DishNumber, drops: Int) -> BrowserTab {
+  var kept = Progress {}
+  kept.record(number, game.replay(recipes.pour(number), long_chain(drops).drops(), way: way))
+  tab = open_game()
+  tab.click(way.label)
+  tab.store(:local, if way == :free { "progress" } else { "chain_progress" }, json.encode(kept))
+  tab.reload()
+  wait(300ms)
+  expect tab.is_visible(css("h2", text: "Dish {number}")) and score(tab) == "{drops} drops"
+  tab
+}
+
+// The parts of the game that a window of this size doesn't show whole, at the top of the page.
+fn out_of_view(tab: BrowserTab, width: Int, height: Int) -> List<Text> {
+  tab.resize(width, height)
+  expect tab.bounding_box(css("html")).y == 0.0
+  parts: List<Text> = [css(".board"), "Soap word", "Undo", "Start over", "Hint"]
+  parts.filter(part => not is_in_view(tab, part, width, height))
+}
+
+test "the dish, the field and the tools are in view in the usual large windows" {
+  set_time_limit(120s)
+  tab = open_attempt(each(Way.free, Way.chain), DishNumber(each(1, 11)), each(0, 12))
+  for (width, height) in [(1280, 720), (1440, 820), (1512, 860), (1536, 864), (1920, 950)] {
+    expect out_of_view(tab, width, height) == []
+  }
 }

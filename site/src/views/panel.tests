@@ -8,6 +8,8 @@ import ../rules/game
 import ../rules/progress { Progress }
 import ../rules/recipes { DishNumber }
 import ../rules/samples { all_but_xylophone, long_chain }
+import ../rules/tally
+import ../rules/words
 
 with test_tabs
 
@@ -142,5 +144,26 @@ test "the dish, the field and the tools are in view in the usual large windows" 
   tab = open_attempt(each(Way.free, Way.chain), DishNumber(each(1, 11)), each(0, 12))
   for (width, height) in [(1280, 720), (1440, 820), (1512, 860), (1536, 864), (1920, 950)] {
     expect out_of_view(tab, width, height) == []
+  }
+}
+
+test "they're in view in every window from 1280 by 720 up, when the panel has the most to say" {
+  set_time_limit(180s)
+  tab = open_attempt(each(Way.free, Way.chain), 11, 0)
+  dish = recipes.pour(11)
+  if each("the longest prompt", "the longest heading") == "the longest prompt" {
+    tab.type("Soap word", words.all.max_by(word => tally.what_it_pushes(word, dish).size) else "")
+  } else {
+    for list in ["#targets", "#strays"] {
+      for i in 1..=tab.count(css("{list} li")) {
+        token = css("{list} li:nth-child({i}) .token")
+        if tab.attribute(token, "aria-pressed") == "false" { tab.click(token) }
+      }
+    }
+  }
+
+  tab.scroll_by(css(".board"), 0.0, -1000.0)
+  for width in [1280, 1920] {
+    for height in 720..=1000 by 10 { expect out_of_view(tab, width, height) == [] }
   }
 }

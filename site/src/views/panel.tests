@@ -119,10 +119,10 @@ test "the page goes on while a chain's hint is found, and a late hint replaces n
 }
 
 // Opens a dish after this many drops that don't win.
-fn open_attempt(way: Way, number: DishNumber, drops: Int) -> BrowserTab {
+fn open_attempt(way: Way, number: DishNumber, drops: Int, has_touch: Bool = false) -> BrowserTab {
   var kept = Progress {}
   kept.record(number, game.replay(recipes.pour(number), long_chain(drops).drops(), way: way))
-  tab = open_game()
+  tab = open_game(has_touch: has_touch)
   tab.click(way.label)
   tab.store(:local, if way == :free { "progress" } else { "chain_progress" }, json.encode(kept))
   tab.reload()
@@ -149,7 +149,7 @@ test "the dish, the field and the tools are in view in the usual large windows" 
 
 test "they're in view in every window from 1280 by 720 up, when the panel has the most to say" {
   set_time_limit(180s)
-  tab = open_attempt(each(Way.free, Way.chain), 11, 0)
+  tab = open_attempt(each(Way.free, Way.chain), 11, 0, has_touch: each(false, true))
   dish = recipes.pour(11)
   if each("the longest prompt", "the longest heading") == "the longest prompt" {
     tab.type("Soap word", words.all.max_by(word => tally.what_it_pushes(word, dish).size) else "")

@@ -51,6 +51,23 @@
   scrollbar-width: thin;
 }
 
+/* In a large window the list gives up whatever room it takes to keep Undo, Start over and Hint in
+   view. The lengths are what the rest of the panel needs, which is more with a touch screen. */
+@media (min-width: 1280px) and (min-height: 720px) {
+  .word-box {
+    --rest: 27.5rem;
+    grid-template-rows: auto auto auto minmax(0, 7.3rem);
+    max-height: calc(100dvh - var(--rest) - var(--for-touch, 0rem));
+  }
+
+  .chained { --rest: 31.8rem; margin-top: -0.5rem }
+  .chained p { margin: 0 }
+}
+
+@media (pointer: coarse) {
+  .word-box { --for-touch: 2.6rem }
+}
+
 /* In a short window the chain takes its room from the list. The box's height is fixed, so a longer
    prompt does too, and Undo, Start over and Hint stay in view. */
 @media (min-width: 821px) and (max-height: 819px) {

@@ -1,5 +1,5 @@
 import test_tabs { BrowserTab, css, wait }
-import ../player { aim, floats_at, open_game, pixels, surface_color }
+import ../player { aim, floats_at, open_game, pixels, play, score, surface_color, tap_milk }
 
 with test_tabs
 
@@ -35,6 +35,37 @@ test "letting go off the milk drops nothing, and keeps the word" {
   aim(tab, 950, 950)
   tab.pointer_up()
   expect not has_dropped(tab) and tab.value("Soap word") == "up"
+}
+
+test "letting go on the rim beside a hint's cross drops nothing, and on the milk drops on it" {
+  set_time_limit(120s)
+  is_finger = each(true, false)
+  tab = open_game(has_touch: is_finger)
+  play(tab, ["gnu", "duo"])
+  tab.click("Hint")
+  wait(200ms)
+
+  // From the cross, the E's arrow passes through this place.
+  expect is_ink(tab, -500, 224)
+  if is_finger {
+    tab.finger_down(dish, pixels(tab, -500), pixels(tab, 200))
+    tab.finger_move(dish, pixels(tab, -965), pixels(tab, 322))
+  } else {
+    aim(tab, -500, 200)
+    tab.pointer_down()
+    aim(tab, -965, 322)
+  }
+
+  wait(200ms)
+  expect surface_color(tab, -500, 224).a == 0 and tab.texts(css("#forecast")).join("") == ""
+  if is_finger { tab.finger_up() } else { tab.pointer_up() }
+  wait(200ms)
+  expect score(tab) == "2 drops" and tab.value("Soap word") == "bee" and is_ink(tab, -900, 300)
+
+  tap_milk(tab, -850, 280)
+  wait(200ms)
+  expect tab.is_visible("Solved in 3 drops, which is right on par.")
+  expect tab.stored(:local, "progress")?.contains(`{"word":"bee","x":-900,"y":300}`) == true
 }
 
 test "a right click drops nothing" {

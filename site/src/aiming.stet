@@ -1,6 +1,7 @@
 // Where the soap is being held, by a mouse, a finger or the arrow keys.
 import worker
 import ./rules/chain_solver
+import ./rules/cross
 import ./rules/game { Drop, Move }
 import ./rules/geometry { Point }
 import ./rules/solver
@@ -47,11 +48,7 @@ fn show_hint(hint: Drop?) {
   @chosen = none
 }
 
-// A pointer that's near a hint's cross is taken to be right on it.
-fn snapped(at: Point) -> Point {
-  cross = soap.hinted_place else return at
-  if geometry.distance(at, cross) < 80.0 { cross } else { at }
-}
+fn snapped(at: Point) -> Point { cross.snapped(at, soap.hinted_place else return at) }
 
 pub fn press(id: Int, at: Point) {
   if @pointer_id is not none { return }

@@ -45,7 +45,9 @@ pub action find_chain_hint() {
 
 fn show_hint(hint: Drop?) {
   soap.take_hint(hint else return)
-  @chosen = none
+
+  // A pointer that's down still decides where the word would land, if anywhere.
+  @chosen = if @pointer_id is none { none } else { @chosen.map(at => snapped(at)) }
 }
 
 fn snapped(at: Point) -> Point { cross.snapped(at, soap.hinted_place else return at) }

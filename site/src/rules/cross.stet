@@ -2,7 +2,7 @@
 import ./geometry { Point }
 import ./shapes { squared_gap }
 
-// Where a pointer is taken to be. One that's near the cross is right on it.
+// Where a pointer is taken to be. One that's on the milk and near the cross is right on it.
 pub fn snapped(pointer: Point, cross: Point) -> Point {
   // A player who has left the milk can't be brought back onto it, where a word could be dropped.
   claim if not pointer.is_on_milk() { not result.is_on_milk() }
@@ -10,5 +10,6 @@ pub fn snapped(pointer: Point, cross: Point) -> Point {
     result == if squared_gap(pointer, cross) < 80 * 80 { cross } else { pointer }
   }
 
+  if not pointer.is_on_milk() { return pointer }
   if geometry.squared_distance(pointer, cross) < 80 * 80 { cross } else { pointer }
 }

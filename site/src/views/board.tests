@@ -68,6 +68,20 @@ test "letting go on the rim beside a hint's cross drops nothing, and on the milk
   expect tab.stored(:local, "progress")?.contains(`{"word":"bee","x":-900,"y":300}`) == true
 }
 
+test "a hint that comes while the pointer is held off the milk promises no drop" {
+  set_time_limit(120s)
+  tab = open_game()
+  aim(tab, 0, 0)
+  tab.pointer_down()
+  aim(tab, 950, 950)
+  tab.press_in("Hint", "enter")
+  expect tab.value("Soap word") == "gnu" and tab.texts(css("#forecast")).join("") == ""
+  tab.pointer_up()
+  expect not has_dropped(tab)
+  tab.press("enter")
+  expect has_dropped(tab)
+}
+
 test "a right click drops nothing" {
   tab = open_game()
   tab.type("Soap word", "up")

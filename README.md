@@ -7,10 +7,11 @@ message, and more follow without end.
 
 It's written in Stet, whose pages are experimental. It has been tried only in Chromium.
 
-    stet run --watch    # serves it at http://127.0.0.1:8080 (needs Node 22.15 or later)
-    stet test           # most page tests need Chromium
+    stet run --watch       # serves it at http://127.0.0.1:8080 (needs Node 22.15 or later)
+    stet test              # most page tests need Chromium
+    stet test --scripts    # also times the built page
     stet prove
-    stet release        # writes the site to site/dist
+    stet release           # writes the site to site/dist
 
 ## How to play
 
@@ -18,9 +19,22 @@ It's written in Stet, whose pages are experimental. It has been tried only in Ch
 2. Aim with the mouse, a finger or the arrow keys (Shift for small steps). Arrows show each push.
 3. Click, lift your finger or press Enter to drop it. Letting go off the milk drops nothing.
 
+Hint puts a word in the field and a cross on the milk, and Undo puts back the word that it took.
+Enter keeps that word and its cross, whatever was picked before. Letting go on the milk near the
+cross drops right on it. Off the milk there are no arrows, however near the cross is, and letting go
+keeps the word and the cross.
+
 Undo and Hint are free. Par is the number of drops that following every hint would take, and it can
 be beaten. A solved dish can be watched again, or saved as a PNG. Progress is kept in the browser,
 and a browser that's killed may lose the latest drops.
+
+A win doesn't scroll the page. Next dish takes the focus, so Enter goes on, and both it and Watch
+again bring the whole dish into view. The shelf paints the pictures that are in view, and Hint, par
+and Save the picture don't wait for them.
+
+In any window of at least 1280 by 720, the whole dish, the field, Undo, Start over and Hint are in
+view, in both ways and however long a chain is. To make room, the list may show as little as one
+row of words, and scrolls.
 
 After Start over or Play again, Undo brings back the whole game, and the panel says so. The offer
 ends at the next drop on that dish, in any tab, or when you open a dish, see your best or reload.
@@ -49,9 +63,6 @@ Each way keeps its own attempts and best wins, and saves from before Word chain 
 A win counts only for the way that it was played in. Start over and its Undo, See your best,
 following another tab, the shelf, Next dish and the whole message all go by the way that's on. The
 saved picture of a chain says "Word chain". A saved chain is read only as far as it keeps the rules.
-
-In a window of 1280 by 720, the whole dish, the field, Undo, Start over and Hint are in view,
-however long the chain is. To make room, the list shows two rows of words there, and scrolls.
 
 ## The word list
 
@@ -92,6 +103,8 @@ Drops, in a dish whose radius is 1000 units:
   of those is then wholly inside the ring, and each stray is wholly outside.
 - A drop does just what was forecast for it, to the dish as the last drop left it. A solved dish
   takes no more drops. Undoing a drop takes back the last one and nothing else.
+- A hint's cross pulls a pointer to it just when that's on the milk and less than 80 units away. One
+  that's off the milk stays off it.
 
 Words:
 
@@ -117,6 +130,9 @@ each game under the right dish and way.
   changes a saved win or any other attempt.
 - Next dish goes to a dish that has no win, and past the message only once all twelve of its dishes
   are won. The whole message is given when all twelve are won, and not before.
+
+The compiler also checks a claim in app.stet: only a chain's hint, par and Save the picture use the
+page's shared workers, so none of them can be queued behind the shelf.
 
 These are **checked each time a dish is poured**, and it's proved that no dish gets past the check:
 
@@ -148,6 +164,11 @@ These are **only tested**:
   it's looking at the best win. A look changes no saved win or attempt.
 - Undo after Start over or Play again puts back the game and its dye, for just as long as it's on
   offer. Random play in two tabs is compared with a model of what each shows and what's saved.
+- After a scroll past 30 or 100 wins, a chain's Hint and par take at most two seconds longer than
+  usual, and so does Save the picture after 30. The pictures that are then stopped at are painted.
+  test/after_the_shelf.mjs times that in the built page.
+- A win leaves the milk where it is, in windows of many sizes. Enter keeps the word that Hint or
+  Undo gave, after random runs of picking, typing and dropping.
 - All that the page shows and does: the drawing, the word finder, the score, the shelf, saving, and
   the mouse, touch and keys, and what fits the window. The letters on the beads and tiles are read
   back from their pixels, by shapes that were taken from Liberation Serif, so those tests may fail
@@ -182,6 +203,8 @@ These are **only tested**:
 - When no word that fits the chain helps one of the letters, the words to try include some that push
   little and end in different letters.
 - A chain's hint takes a moment, and is thrown away if the player has typed or moved on by then.
+- Pressing a letter in the panel begins a new search, so it empties the field, even of a hinted word.
+- A shelf picture that's scrolled away before it's painted is begun again when it's back in view.
 - In both ways, anything that's saved after a winning drop isn't read, and doesn't spoil the win.
 
 A saved game is only its drops. So changing the word list, how dishes are poured or how letters are
@@ -202,8 +225,9 @@ In site/src:
   two_tabs.tests has a plain model of it.
 - views/ draws it.
 
-The page uses Stet's look, icons and combobox. It leaves out extra/undo, since a game already keeps
-its moves to replay and save them, and widgets/shortcuts, since the keys only type and aim. It leaves
-out widgets/toasts too, since each message has a fixed place beside the control that it's about. The
-two ways are the look's segmented buttons and not widgets/tabs, since they have no one panel, and
-an arrow key shouldn't reopen the dish.
+The page uses Stet's look, icons and combobox. The combobox's list hangs off a field of the page's
+own, so that Hint and Undo can send it back to its first word. It leaves out extra/undo, since a game
+already keeps its moves to replay and save them, and widgets/shortcuts, since the keys only type and
+aim. It leaves out widgets/toasts too, since each message has a fixed place beside the control that
+it's about. The two ways are the look's segmented buttons and not widgets/tabs, since they have no
+one panel, and an arrow key shouldn't reopen the dish.

@@ -2,7 +2,8 @@
 // (-656, 236). The strays are U at (-109, 93) and G at (-74, -235), in a ring of radius 312.
 import test_tabs { BrowserTab, css, wait }
 import ./player {
-  click_milk, drop, dye_samples, floats_at, letter_at, open_game, solve_first_dish, surface_color,
+  click_milk, drop, dye_samples, first_win, floats_at, letter_at, open_dish, open_game, play, score,
+  surface_color,
 }
 import ./rules/geometry
 import ./rules/recipes
@@ -40,7 +41,7 @@ test "each bead and tile shows its own letter, wherever it's pushed" {
 test "the letters of a solved dish spell its word along the rim" {
   set_time_limit(120s)
   tab = open_sharp_game()
-  solve_first_dish(tab)
+  play(tab, first_win)
   expect [(-134, 860), (0, 870), (134, 860)].map(((x, y)) => letter_at(tab, x, y))
     == ["O", "N", "E"]
 }
@@ -48,7 +49,7 @@ test "the letters of a solved dish spell its word along the rim" {
 test "a crowded dish shows the letters that the rules have, repeats and all" {
   set_time_limit(120s)
   tab = open_sharp_game()
-  tab.click(css("#message li:nth-child(11) button"))
+  open_dish(tab, 11)
   wait(300ms)
   floaters = recipes.pour(11).floaters
   expect floaters.map(it => letter_at(tab, it.at.x, it.at.y))
@@ -59,7 +60,7 @@ test "a crowded dish shows the letters that the rules have, repeats and all" {
 test "a ring that's off center is drawn where the rules have it" {
   set_time_limit(120s)
   tab = open_game()
-  tab.click(css("#message li:nth-child(11) button"))
+  open_dish(tab, 11)
   wait(300ms)
   ring = recipes.pour(11).ring
   expect geometry.distance(ring.center, geometry.middle) > 50.0
@@ -115,25 +116,25 @@ test "Undo puts back the letters, the dye and the word, even in the middle of a 
   tab.click("Undo")
   wait(500ms)
   expect dye_samples(tab) == before and floats_at(tab, -656, 236) == "a target letter"
-  expect tab.value("Soap word") == "bee" and tab.has_text(css("#score"), "1 drop")
+  expect tab.value("Soap word") == "bee" and score(tab) == "1 drop"
 }
 
 test "playing again starts from a clean dish" {
   set_time_limit(120s)
   tab = open_game()
   clean = dye_samples(tab)
-  solve_first_dish(tab)
+  play(tab, first_win)
   tab.click("Play again")
   wait(300ms)
   expect dye_samples(tab) == clean and floats_at(tab, -109, 93) == "a stray"
-  expect tab.has_text(css("#score"), "0 drops") and tab.count(css(".done")) == 0
+  expect score(tab) == "0 drops" and tab.count(css(".done")) == 0
 }
 
 test "drops that are made in a hurry all play out, and the win waits for the letters" {
   set_time_limit(120s)
   tab = open_game(is_animated: true)
-  solve_first_dish(tab)
-  expect tab.has_text(css("#score"), "3 drops") and not tab.is_visible("Gathered")
+  play(tab, first_win)
+  expect score(tab) == "3 drops" and not tab.is_visible("Gathered")
   wait(5s)
   expect tab.is_visible("Gathered") and floats_at(tab, 0, 870) == "a target letter"
 }

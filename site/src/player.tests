@@ -78,11 +78,8 @@ pub fn dye_samples(tab: BrowserTab, canvas: Str = "#milk") -> List<TestColor> {
   })
 }
 
-pub fn solve_first_dish(tab: BrowserTab) {
-  drop(tab, "gnu", 700, -300)
-  drop(tab, "duo", 500, 500)
-  drop(tab, "bee", -900, 300)
-}
+// These win the first dish in free play.
+pub const first_win: List<Text> = ["gnu", "duo", "bee"]
 
 // Drops each word at its usual place in the first dish.
 pub fn play(tab: BrowserTab, texts: [Text]) {
@@ -95,7 +92,16 @@ pub fn open_chain(has_touch: Bool = false) -> BrowserTab {
   tab
 }
 
+// Presses one of the message's dishes on the shelf.
+pub fn open_dish(tab: BrowserTab, number: Int) {
+  tab.click(css("#message li:nth-child({number}) button"))
+}
+
+// As in "2 drops".
 pub fn score(tab: BrowserTab) -> Text { tab.texts(css("#score strong")).join("") }
+
+// As in "2 drops · par 3".
+pub fn score_and_par(tab: BrowserTab) -> Text { tab.texts(css("#score")).join("") }
 
 pub fn way_on(tab: BrowserTab) -> Text {
   tab.texts(css(".segmented [aria-pressed=true]")).join(" and ")

@@ -1,5 +1,7 @@
 import test_tabs { becomes_true, css, wait }
-import ./player { drop, dye_samples, floats_at, open_game, solve_first_dish }
+import ./player {
+  drop, dye_samples, first_win, floats_at, open_dish, open_game, play, score, score_and_par,
+}
 import ./rules/old_saves { old_save }
 
 with test_tabs
@@ -7,8 +9,7 @@ with test_tabs
 test "a reload in the middle of a dish keeps the letters, the dye and Undo" {
   set_time_limit(120s)
   tab = open_game()
-  drop(tab, "gnu", 700, -300)
-  drop(tab, "duo", 500, 500)
+  play(tab, ["gnu", "duo"])
   tab.click("Undo")
   wait(200ms)
   before = dye_samples(tab)
@@ -23,17 +24,17 @@ test "an attempt that's started over doesn't come back after a reload" {
   set_time_limit(120s)
   tab = open_game()
   drop(tab, "gnu", 700, -300)
-  expect tab.texts(css("#score")) == ["1 drop · par 3"]
+  expect score_and_par(tab) == "1 drop · par 3"
   tab.click("Start over")
   tab.reload()
   wait(300ms)
-  expect tab.texts(css("#score")) == ["0 drops · par 3"] and floats_at(tab, -74, -235) == "a stray"
+  expect score_and_par(tab) == "0 drops · par 3" and floats_at(tab, -74, -235) == "a stray"
 }
 
 test "a win is still there after a reload, and so is the next dish" {
   set_time_limit(120s)
   tab = open_game()
-  solve_first_dish(tab)
+  play(tab, first_win)
   tab.reload()
   wait(500ms)
   expect tab.texts(css("#recipe li")) == ["gnu", "duo", "bee"]
@@ -41,7 +42,7 @@ test "a win is still there after a reload, and so is the next dish" {
   tab.reload()
   wait(500ms)
   expect tab.texts(css("#targets li")) == ["D", "R", "O", "P"]
-  expect tab.texts(css("#score")) == ["0 drops · par 4"]
+  expect score_and_par(tab) == "0 drops · par 4"
 }
 
 // The rules' own tests run as native code, and the page works out its pushes in JavaScript.
@@ -58,7 +59,7 @@ test "the page still shows every win in an old save" {
     "Dish 17 · 9 drops", "Dish 18 · 8 drops", "Dish 19 · 7 drops", "Dish 20 · 5 drops",
     "Dish 21", "Dish 22",
   ]
-  expect tab.is_visible(css("h2", text: "Dish 21")) and tab.has_text(css("#score"), "2 drops")
+  expect tab.is_visible(css("h2", text: "Dish 21")) and score(tab) == "2 drops"
 }
 
 test "storage that can't be read gives the first dish" {
@@ -74,7 +75,7 @@ test "the game goes on when nothing can be saved" {
   set_time_limit(120s)
   tab = open_game()
   tab.set_storage_full(true)
-  solve_first_dish(tab)
+  play(tab, first_win)
   tab.click("Next dish")
   expect tab.is_visible("Dish 2")
 }
@@ -82,13 +83,12 @@ test "the game goes on when nothing can be saved" {
 test "a tab that was left open doesn't wipe out the drops made in another" {
   set_time_limit(120s)
   (left_open, other) = (open_game(), open_game())
-  drop(other, "gnu", 700, -300)
-  drop(other, "duo", 500, 500)
+  play(other, ["gnu", "duo"])
   other.close()
   drop(left_open, "milk", 0, 0)
   left_open.reload()
   wait(500ms)
-  expect left_open.texts(css("#score strong")) == ["3 drops"]
+  expect score(left_open) == "3 drops"
   expect left_open.texts(css(".done")) == ["O", "N", "G", "U"]
 }
 
@@ -106,7 +106,7 @@ test "two tabs that take turns at a dish play one attempt" {
 
   second.click("Start over")
   drop(second, "up", 0, 0)
-  expect first.texts(css("#score strong")) == ["1 drop"] and not first.is_visible("Gathered")
+  expect score(first) == "1 drop" and not first.is_visible("Gathered")
 }
 
 test "a tab that was hidden during another's drops has them when it's shown" {
@@ -140,7 +140,7 @@ test "however an attempt is opened, its letters are in place, and later drops pl
   set_time_limit(180s)
   way = each("shelf", "next", "other tab")
   tab = open_game()
-  solve_first_dish(tab)
+  play(tab, first_win)
   tab.click("Next dish")
   for _ in 0..2 {
     tab.click("Hint")
@@ -149,10 +149,10 @@ test "however an attempt is opened, its letters are in place, and later drops pl
   }
 
   (left, attempt) = (tab.texts(css("#left")), tab.stored(:local, "progress"))
-  tab.click(if way == "other tab" { "Start over" } else { css("#message li:nth-child(1) button") })
+  if way == "other tab" { tab.click("Start over") } else { open_dish(tab, 1) }
   tab.set_reduced_motion(false)
   match way {
-    "shelf" => tab.click(css("#message li:nth-child(2) button"))
+    "shelf" => open_dish(tab, 2)
     "next" => tab.click("Next dish")
     else => tab.store(:local, "progress", attempt)
   }

@@ -1,20 +1,16 @@
 import test_tabs { BrowserTab, becomes_true, css, wait }
 import ./player {
-  aim, drop, dye_samples, floats_at, letter_at, open_game, score, solve_first_dish, tab_to,
+  aim, drop, dye_samples, first_win, floats_at, letter_at, open_dish, open_game, play, score,
+  tab_to,
 }
 
 with test_tabs
-
-fn begin_first_dish(tab: BrowserTab) {
-  drop(tab, "gnu", 700, -300)
-  drop(tab, "duo", 500, 500)
-}
 
 test "Undo after Start over brings back the whole attempt, and saves it again" {
   set_time_limit(120s)
   tab = open_game()
   tab.resize(1000, 640, pixel_ratio: 2.0)
-  begin_first_dish(tab)
+  play(tab, ["gnu", "duo"])
   dye = dye_samples(tab)
   tab.click("Start over")
   wait(200ms)
@@ -36,7 +32,7 @@ test "Undo after Start over brings back the whole attempt, and saves it again" {
 test "a hint doesn't stop Undo from bringing the attempt back, and the next takes back one drop" {
   set_time_limit(120s)
   tab = open_game()
-  begin_first_dish(tab)
+  play(tab, ["gnu", "duo"])
   for button in ["Start over", "Hint", "Undo"] { tab.click(button) }
   expect score(tab) == "2 drops" and tab.value("Soap word") == ""
   tab.click("Undo")
@@ -48,7 +44,7 @@ test "a hint doesn't stop Undo from bringing the attempt back, and the next take
 test "a drop after Start over begins a new attempt for good" {
   set_time_limit(120s)
   tab = open_game()
-  begin_first_dish(tab)
+  play(tab, ["gnu", "duo"])
   tab.click("Start over")
   drop(tab, "zip", 0, 0)
   tab.click("Undo")
@@ -58,7 +54,7 @@ test "a drop after Start over begins a new attempt for good" {
 test "so does a drop in another tab" {
   set_time_limit(120s)
   (first, second) = (open_game(), open_game())
-  begin_first_dish(first)
+  play(first, ["gnu", "duo"])
   first.click("Start over")
   second.reload()
   wait(300ms)
@@ -72,10 +68,10 @@ test "so does a drop in another tab" {
 test "Undo after Play again brings back a win that isn't the best" {
   set_time_limit(120s)
   tab = open_game()
-  solve_first_dish(tab)
+  play(tab, first_win)
   tab.click("Play again")
   drop(tab, "zip", 0, 0)
-  solve_first_dish(tab)
+  play(tab, first_win)
   dye = dye_samples(tab)
   tab.click("Play again")
   tab.click("Undo")
@@ -88,24 +84,24 @@ test "Undo after Play again brings back a win that isn't the best" {
 test "typing, aiming and drops on other dishes leave the offer, and opening a dish ends it" {
   set_time_limit(120s)
   (tab, other) = (open_game(), open_game())
-  other.click(css("#message li:nth-child(2) button"))
-  begin_first_dish(tab)
+  open_dish(other, 2)
+  play(tab, ["gnu", "duo"])
   tab.click("Start over")
   tab.type("Soap word", "bee")
   aim(tab, -900, 300)
   drop(other, "zip", 0, 0)
   expect tab.is_visible("Undo brings back your attempt.") and tab.is_enabled("Undo")
-  tab.click(css("#message li:nth-child({each(1, 3)}) button"))
+  open_dish(tab, each(1, 3))
   expect not tab.is_visible("Undo brings back your attempt.") and tab.is_disabled("Undo")
 }
 
 test "another tab's winning drop ends the offer, even if that win isn't kept" {
   set_time_limit(120s)
   (first, second) = (open_game(), open_game())
-  solve_first_dish(first)
+  play(first, first_win)
   first.click("Play again")
   drop(first, "zip", 0, 0)
-  begin_first_dish(first)
+  play(first, ["gnu", "duo"])
   first.click("Start over")
   expect first.is_enabled("Undo")
   drop(second, "bee", -900, 300)
@@ -115,7 +111,7 @@ test "another tab's winning drop ends the offer, even if that win isn't kept" {
 test "neither Start over nor its Undo loses a drop that this tab hasn't heard of yet" {
   set_time_limit(120s)
   tab = open_game()
-  begin_first_dish(tab)
+  play(tab, ["gnu", "duo"])
   button = each("Start over", "Undo")
   if button == "Undo" { tab.click("Start over") }
   attempt = `{"unfinished": [[1, [{"word": "bee", "x": -900, "y": 300}]]]}`
@@ -130,7 +126,7 @@ test "neither Start over nor its Undo loses a drop that this tab hasn't heard of
 test "an attempt that's brought back in the middle of a move goes on to the same dye" {
   set_time_limit(120s)
   tab = open_game(is_animated: true)
-  begin_first_dish(tab)
+  play(tab, ["gnu", "duo"])
   tab.click("Start over")
   wait(300ms)
   tab.click("Undo")
@@ -146,7 +142,7 @@ test "an attempt can be brought back when nothing can be saved" {
   set_time_limit(120s)
   tab = open_game()
   tab.set_storage_full(true)
-  begin_first_dish(tab)
+  play(tab, ["gnu", "duo"])
   tab.click("Start over")
   expect score(tab) == "0 drops"
   tab.click("Undo")
@@ -163,7 +159,7 @@ fn saved_picture(tab: BrowserTab) -> List<u8> {
 test "the best win can be seen and saved in the middle of an attempt, which is still there after" {
   set_time_limit(180s)
   tab = open_game()
-  solve_first_dish(tab)
+  play(tab, first_win)
   (dye, picture) = (dye_samples(tab), saved_picture(tab))
   tab.click("Play again")
   drop(tab, "zip", 0, 0)
@@ -190,7 +186,7 @@ test "only a dish that's been won has a best, and with no attempt it's shown wit
   set_time_limit(120s)
   tab = open_game()
   expect not tab.is_visible("See your best")
-  solve_first_dish(tab)
+  play(tab, first_win)
   expect not tab.is_visible("See your best")
   tab.click("Play again")
   tab.click("See your best")
@@ -203,7 +199,7 @@ test "only a dish that's been won has a best, and with no attempt it's shown wit
 // This leaves the tab on an attempt of one drop, at a dish that it has won in three.
 fn open_rematch() -> BrowserTab {
   tab = open_game()
-  solve_first_dish(tab)
+  play(tab, first_win)
   tab.click("Play again")
   drop(tab, "zip", 0, 0)
   tab
@@ -225,7 +221,7 @@ test "bringing back a win doesn't displace a later one that ties with it" {
   tab.click("See your best")
   other.click("Undo")
   drop(other, "bee", -900, 300)
-  begin_first_dish(other)
+  play(other, ["gnu", "duo"])
   expect other.texts(css("#recipe li")) == ["bee", "gnu", "duo"]
   kept = other.stored(:local, "progress")
   tab.click("Play again")
@@ -237,7 +233,7 @@ test "bringing back a win doesn't displace a later one that ties with it" {
 test "a first win doesn't offer See your best while its letters are still moving" {
   set_time_limit(120s)
   tab = open_game(is_animated: true)
-  solve_first_dish(tab)
+  play(tab, first_win)
   expect tab.is_visible("Hint") and not tab.is_visible("See your best")
   tab.click("Start over")
   expect tab.is_visible("See your best") and tab.is_visible("Undo brings back your win.")

@@ -3,7 +3,7 @@
 import json
 import random
 import test_tabs { BrowserTab, css, wait }
-import ./player { drop, open_game, play, way_on }
+import ./player { drop, open_dish, open_game, play, score, way_on }
 import ./rules/chain { Way }
 import ./rules/progress { Progress }
 
@@ -110,7 +110,7 @@ fn act(tab: BrowserTab, way: Way, screen: Screen, step: Step) {
     :undo => tab.click("Undo")
     :start_over => tab.click(if is_win(screen.game) { "Play again" } else { "Start over" })
     :hint => tab.click("Hint")
-    :open => tab.click(css("#message li:nth-child(1) button"))
+    :open => open_dish(tab, 1)
     :reload => tab.reload()
     :look => tab.click("See your best")
     :go_back => tab.click("Back to your attempt")
@@ -120,7 +120,7 @@ fn act(tab: BrowserTab, way: Way, screen: Screen, step: Step) {
 }
 
 fn Model.expect_shown(self, tab: BrowserTab, screen: Screen) {
-  expect tab.texts(css("#score strong")) == [screen.game.size.with_noun("drop", "drops")]
+  expect score(tab) == screen.game.size.with_noun("drop", "drops")
 
   // A saved win is always a press away, and so is a saved attempt.
   expect tab.is_visible("See your best") == (not @best.is_empty() and not is_win(screen.game))

@@ -1,7 +1,9 @@
 // Choosing between free play and Word chain, and what each keeps.
 import json
 import test_tabs { BrowserTab, css, wait }
-import ./player { open_chain, open_game, play, score, tab_to, to_come, way_on }
+import ./player {
+  first_win, open_chain, open_dish, open_game, play, score, score_and_par, tab_to, to_come, way_on,
+}
 import ./rules/chain_solver
 import ./rules/game
 import ./rules/old_saves { old_save }
@@ -52,7 +54,7 @@ test "each way keeps its own attempt, and a reload keeps the way" {
   expect way_on(tab) == "Word chain" and score(tab) == "1 drop" and to_come(tab) == "T"
   tab.click("Free play")
   wait(300ms)
-  expect tab.texts(css("#score")) == ["2 drops · par 3"]
+  expect score_and_par(tab) == "2 drops · par 3"
   play(tab, ["bee"])
   expect tab.is_visible("Gathered")
   tab.click("Word chain")
@@ -98,7 +100,7 @@ test "the offer to undo Start over ends at another tab's drop only in the same w
   first.click("Start over")
   third = open_game()
   third.click("Free play")
-  play(third, ["gnu", "duo", "bee"])
+  play(third, first_win)
   expect first.is_enabled("Undo")
 
   // This win is longer than the best, so only the count of drops changes.
@@ -137,7 +139,7 @@ test "an old save belongs to free play, and switching keeps the dish" {
   expect tab.is_visible(css("h2", text: "Dish 21")) and score(tab) == "0 drops"
   expect tab.count(css(".shelf canvas")) == 0
   expect tab.texts(css("#extras small")) == ["Dish 13", "Dish 21"]
-  tab.click(css("#message li:nth-child(1) button"))
+  open_dish(tab, 1)
   play(tab, ["grunt", "tour", "reef"])
   expect tab.count(css("blockquote")) == 0
   tab.click("Next dish")
@@ -160,7 +162,7 @@ test "twelve chains reveal the whole message, in Word chain alone" {
   play(tab, ["grunt", "tour", "reef"])
   expect tab.count(css("blockquote")) == 1
   tab.click("Free play")
-  play(tab, ["gnu", "duo", "bee"])
+  play(tab, first_win)
   expect tab.is_visible("Gathered") and tab.count(css("blockquote")) == 0
 }
 
@@ -168,7 +170,7 @@ test "the keys switch ways, and one that's held doesn't skip the win that it ope
   set_time_limit(120s)
   key = each("enter", "space")
   tab = open_game()
-  play(tab, ["gnu", "duo", "bee"])
+  play(tab, first_win)
   for (way, drops) in [("Word chain", "0 drops"), ("Free play", "3 drops")] {
     tab_to(tab, way)
     tab.key_down(key)

@@ -5,7 +5,7 @@ with test_tabs
 
 const dish = css("#dish")
 
-fn has_dropped(tab: BrowserTab) -> Bool { not tab.has_text(css("#score"), "0 drops") }
+fn has_dropped(tab: BrowserTab) -> Bool { score(tab) != "0 drops" }
 
 fn is_ink(tab: BrowserTab, x: Int, y: Int) -> Bool {
   color = surface_color(tab, x, y)

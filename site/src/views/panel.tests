@@ -1,7 +1,8 @@
 import json
 import test_tabs { BrowserTab, css, wait }
 import ../player {
-  click_milk, drop, is_in_view, open_chain, open_game, play, score, solve_first_dish, surface_color,
+  click_milk, drop, first_win, is_in_view, open_chain, open_dish, open_game, play, prompt_of, score,
+  score_and_par, surface_color,
 }
 import ../rules/chain { Way }
 import ../rules/game
@@ -16,7 +17,7 @@ with test_tabs
 test "following every hint solves the dish in par" {
   set_time_limit(120s)
   tab = open_game()
-  expect tab.texts(css("#score")) == ["0 drops · par 3"]
+  expect score_and_par(tab) == "0 drops · par 3"
   for _ in 0..3 {
     tab.click("Hint")
     tab.press("enter")
@@ -30,7 +31,7 @@ test "a word that pushes nothing still counts as a drop" {
   set_time_limit(120s)
   tab = open_game()
   drop(tab, "milk", 0, 0)
-  solve_first_dish(tab)
+  play(tab, first_win)
   expect tab.texts(css("#verdict")) == ["Solved in 4 drops, which is 1 over par."]
 }
 
@@ -38,7 +39,7 @@ test "a click near the hint's cross lands on it" {
   set_time_limit(120s)
   tab = open_game()
   tab.click("Hint")
-  expect tab.texts(css("#prompt")) == ["GNU pushes G, N and U. Try it on the cross."]
+  expect prompt_of(tab) == "GNU pushes G, N and U. Try it on the cross."
 
   // The cross is at (700, -300). From here, the N would have gone well below the ring.
   click_milk(tab, 700, -370)
@@ -61,7 +62,7 @@ test "the most crowded dish of the message fits a small phone" {
   set_time_limit(120s)
   tab = open_game()
   tab.resize(340, 700)
-  tab.click(css("#message li:nth-child(11) button"))
+  open_dish(tab, 11)
   expect tab.count(css(".token")) == 15 and not tab.overflows_horizontally(css("html"))
 }
 
@@ -77,12 +78,12 @@ test "the sound stays off once it's turned off" {
 test "a chain has its own par, and following every hint takes that many drops" {
   set_time_limit(120s)
   tab = open_game()
-  tab.click(css("#message li:nth-child(3) button"))
+  open_dish(tab, 3)
   wait(300ms)
-  expect tab.texts(css("#score")) == ["0 drops · par 5"]
+  expect score_and_par(tab) == "0 drops · par 5"
   tab.click("Word chain")
   wait(300ms)
-  expect tab.texts(css("#score")) == ["0 drops · par 6"]
+  expect score_and_par(tab) == "0 drops · par 6"
   for _ in 0..6 {
     tab.click("Hint")
     wait(200ms)
@@ -106,7 +107,7 @@ test "the page goes on while a chain's hint is found, and a late hint replaces n
   set_time_limit(120s)
   tab = open_chain()
   tab.click("Hint")
-  expect tab.texts(css("#prompt")) == ["Looking for a hint…"]
+  expect prompt_of(tab) == "Looking for a hint…"
   meanwhile = each("typed", "dropped", "switched")
   match meanwhile {
     "typed" => tab.type("Soap word", "milk")

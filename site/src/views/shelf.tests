@@ -1,13 +1,8 @@
 import test_tabs { BoundingBox, BrowserTab, TestColor, becomes_true, css, wait }
-import ../player { drop, dye_samples, open_game, solve_first_dish }
+import ../player { drop, dye_samples, first_win, open_dish, open_game, play, score, score_and_par }
 import ../rules/old_saves { old_save }
 
 with test_tabs
-
-fn open_dish(tab: BrowserTab, number: Int) {
-  tab.click(css("#message li:nth-child({number}) button"))
-  wait(500ms)
-}
 
 fn is_close(a: TestColor, b: TestColor) -> Bool {
   (a.r - b.r).abs() + (a.g - b.g).abs() + (a.b - b.b).abs() < 90
@@ -24,7 +19,7 @@ test "a solved dish puts its word and its picture on the shelf" {
   set_time_limit(120s)
   tab = open_game()
   expect tab.count(css("#message li")) == 12 and tab.count(css(".shelf canvas")) == 0
-  solve_first_dish(tab)
+  play(tab, first_win)
   expect tab.texts(css("#message .word"))[..3] == ["one", "····", "····"]
   expect tab.texts(css("#message small"))[..2] == ["Dish 1 · 3 drops", "Dish 2"]
 
@@ -39,12 +34,13 @@ test "a solved dish puts its word and its picture on the shelf" {
 test "a longer win leaves the shelf as it was, and the shelf opens the best one" {
   set_time_limit(120s)
   tab = open_game()
-  solve_first_dish(tab)
+  play(tab, first_win)
   tab.click("Play again")
   drop(tab, "milk", 0, 0)
-  solve_first_dish(tab)
+  play(tab, first_win)
   expect tab.texts(css("#message small"))[0] == "Dish 1 · 3 drops"
   open_dish(tab, 1)
+  wait(500ms)
   expect tab.texts(css("#recipe li")) == ["gnu", "duo", "bee"]
 }
 
@@ -52,10 +48,10 @@ test "a shorter win puts its own picture on the shelf" {
   set_time_limit(120s)
   tab = open_game()
   drop(tab, "milk", 0, 0)
-  solve_first_dish(tab)
+  play(tab, first_win)
   longer = shelf_picture(tab)
   tab.click("Play again")
-  solve_first_dish(tab)
+  play(tab, first_win)
   shorter = shelf_picture(tab)
   tab.reload()
   wait(500ms)
@@ -68,9 +64,11 @@ test "a dish that's left half done is as it was, and its word isn't carried to a
   drop(tab, "gnu", 700, -300)
   tab.click("Hint")
   open_dish(tab, 3)
+  wait(500ms)
   expect tab.texts(css("#targets li")) == ["W", "I", "L", "L"] and tab.value("Soap word") == ""
-  expect tab.texts(css("#score")) == ["0 drops · par 5"]
+  expect score_and_par(tab) == "0 drops · par 5"
   open_dish(tab, 1)
+  wait(500ms)
   expect tab.texts(css(".done")) == ["N", "G"]
 }
 
@@ -87,6 +85,7 @@ test "two tabs don't undo each other's progress" {
   set_time_limit(120s)
   (first, second) = (open_game(), open_game())
   open_dish(second, 2)
+  wait(500ms)
   drop(first, "gnu", 700, -300)
   drop(second, "milk", 0, 0)
   drop(first, "duo", 500, 500)
@@ -94,7 +93,8 @@ test "two tabs don't undo each other's progress" {
   drop(second, "milk", 0, 0)
   expect second.texts(css("#message .word"))[0] == "one"
   open_dish(first, 2)
-  expect first.has_text(css("#score"), "2 drops")
+  wait(500ms)
+  expect score(first) == "2 drops"
 }
 
 fn middle_of(box: BoundingBox) -> F64 { box.x + box.width / 2.0 }

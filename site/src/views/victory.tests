@@ -4,7 +4,7 @@ import test_tabs { TestColor, becomes_true, css, wait }
 import ../art/png { Picture }
 import ../art/reading
 import ../player {
-  click_milk, dye_samples, floats_at, is_in_view, open_game, play, solve_first_dish, tap_milk,
+  click_milk, dye_samples, first_win, floats_at, is_in_view, open_game, play, score, tap_milk,
 }
 import ../rules/chain { Way }
 import ../rules/game
@@ -17,7 +17,7 @@ with test_tabs
 test "the saved picture is a large PNG that's named for its word" {
   set_time_limit(120s)
   tab = open_game()
-  solve_first_dish(tab)
+  play(tab, first_win)
   tab.click("Save the picture")
 
   // The browser encodes the file in real time, and not by the test's clock.
@@ -75,7 +75,7 @@ fn title_of(picture: Picture) -> Text {
 test "the saved picture has the finished dye and its caption, even while the dish is swirling" {
   set_time_limit(180s)
   tab = open_game()
-  solve_first_dish(tab)
+  play(tab, first_win)
   finished = dye_samples(tab)
   tab.set_reduced_motion(false)
   tab.click("Watch again")
@@ -127,7 +127,7 @@ test "the same drops give the same picture in both ways, but for a longer last l
 test "watching again plays the same drops to the same picture" {
   set_time_limit(120s)
   tab = open_game()
-  solve_first_dish(tab)
+  play(tab, first_win)
   finished = dye_samples(tab)
   tab.set_reduced_motion(false)
   tab.click("Watch again")
@@ -138,7 +138,7 @@ test "watching again plays the same drops to the same picture" {
   expect tab.texts(css("#recipe [aria-current=true]")) == ["duo"]
   tab.set_reduced_motion(true)
   wait(2500ms)
-  expect dye_samples(tab) == finished and tab.has_text(css("#score"), "3 drops")
+  expect dye_samples(tab) == finished and score(tab) == "3 drops"
 }
 
 test "the last of the twelve dishes reveals the whole message" {
@@ -152,7 +152,7 @@ test "the last of the twelve dishes reveals the whole message" {
   expect kept.whole_message(:free) is none
   tab = open_game()
   tab.store(:local, "progress", json.encode(Progress { ..kept, current: 1 }))
-  solve_first_dish(tab)
+  play(tab, first_win)
   expect tab.texts(css("blockquote"))
     == ["One drop will send every little color swirling across this sleeping moon."]
   tab.click("Next dish")
@@ -162,7 +162,7 @@ test "the last of the twelve dishes reveals the whole message" {
 test "with reduced motion, watching again stops at each drop" {
   set_time_limit(120s)
   tab = open_game()
-  solve_first_dish(tab)
+  play(tab, first_win)
   tab.set_frame_rate(each(10, 60))
   tab.click("Watch again")
   wait(500ms)

@@ -1,8 +1,8 @@
 import random
 import test_tabs { BrowserTab, css, role, wait }
 import ../player {
-  click_milk, drop, floats_at, offered, open_game, prompt_of, score, solve_first_dish,
-  surface_color,
+  click_milk, drop, first_win, floats_at, offered, open_dish, open_game, play, prompt_of, score,
+  score_and_par, surface_color,
 }
 import ../rules/chain { Way }
 
@@ -21,7 +21,7 @@ test "half a word, or one that isn't in the list, can't be dropped" {
   expect prompt_of(tab) == "Keep typing, or pick a word."
   drop(tab, "gug", 0, 0)
   expect prompt_of(tab) == "That isn't in the word list." and offered(tab).has("gum")
-  expect tab.has_text(css("#score"), "0 drops") and floats_at(tab, -74, -235) == "a stray"
+  expect score(tab) == "0 drops" and floats_at(tab, -74, -235) == "a stray"
   tab.type("Soap word", "?!")
   expect tab.is_visible("No word fits.")
 }
@@ -50,7 +50,7 @@ test "a word is used up by its drop, so a double click drops it once" {
   click_milk(tab, -109, -407)
   click_milk(tab, -109, -407)
   wait(2s)
-  expect tab.has_text(css("#score"), "1 drop") and tab.value("Soap word") == ""
+  expect score(tab) == "1 drop" and tab.value("Soap word") == ""
   expect tab.is_visible("Words to try")
 }
 
@@ -115,11 +115,11 @@ test "Enter keeps the word that Undo gave back, though another was picked before
 test "dish 11 takes its own target" {
   set_time_limit(120s)
   tab = open_game()
-  tab.click(css("#message li:nth-child(11) button"))
+  open_dish(tab, 11)
   tab.type("Soap word", "SLEEPINGS")
   expect prompt_of(tab) == "That isn't in the word list."
   drop(tab, "SLEEPING", 0, 0)
-  expect tab.texts(css("#score")) == ["1 drop · par 8"]
+  expect score_and_par(tab) == "1 drop · par 8"
   expect floats_at(tab, -8, -849) == "a target letter"
   expect floats_at(tab, -663, -30) == "a target letter"
 }
@@ -128,7 +128,7 @@ test "no word is offered while a winning drop's letters are still moving" {
   set_time_limit(120s)
   tab = open_game(is_animated: true)
   expect not offered(tab).is_empty()
-  solve_first_dish(tab)
+  play(tab, first_win)
   expect tab.is_visible("Soap word") and offered(tab) == [] and not tab.is_visible("No word fits.")
 }
 

@@ -1,7 +1,8 @@
 // The forty added words, as a player meets them.
 import test_tabs { css, role, wait }
 import ./player {
-  click_milk, drop, floats_at, offered, open_chain, open_game, play, prompt_of, score, to_come,
+  click_milk, drop, floats_at, load_save, offered, open_chain, open_game, play, prompt_of, score,
+  store_save, to_come,
 }
 import ./rules/old_saves { old_chains }
 
@@ -62,9 +63,7 @@ test "a chain may have both STAR and STARS, but not STARS twice" {
 test "chains that were saved before X had new words are all still there" {
   set_time_limit(120s)
   tab = open_chain()
-  tab.store(:local, "chain_progress", old_chains.utf8_lossy())
-  tab.reload()
-  wait(300ms)
+  load_save(tab, :chain, old_chains.utf8_lossy())
   expect tab.texts(css("#message small"))[..4]
     == ["Dish 1 · 7 drops", "Dish 2 · 8 drops", "Dish 3 · 6 drops", "Dish 4"]
   play(tab, ["things"])
@@ -76,7 +75,7 @@ test "chains that were saved before X had new words are all still there" {
 test "a word that Undo takes back from an old chain isn't offered, if it can't be dropped again" {
   set_time_limit(120s)
   tab = open_chain()
-  tab.store(:local, "chain_progress", old_chains.utf8_lossy())
+  store_save(tab, :chain, old_chains.utf8_lossy())
   for _ in 0..2 { tab.click("Undo") }
   expect prompt_of(tab) == "ZIP can't come next. The word must begin with X." and offered(tab) == []
 

@@ -1,6 +1,7 @@
 // What a player does, for the page tests. Places are in the dish's own units.
-import test_tabs { BrowserTab, TestColor, css, open_blank_tab, role, wait }
+import test_tabs { BrowserTab, TestColor, TestFile, becomes_true, css, open_blank_tab, role, wait }
 import ./art/reading
+import ./rules/chain { Way }
 import ./rules/samples { place_for }
 
 // A small window with few frames and no animation keeps the tests quick.
@@ -78,6 +79,12 @@ pub fn dye_samples(tab: BrowserTab, canvas: Str = "#milk") -> List<TestColor> {
   })
 }
 
+pub const plain_milk = TestColor { r: 252, g: 248, b: 238, a: 255 }
+
+pub fn difference(a: TestColor, b: TestColor) -> Int {
+  (a.r - b.r).abs() + (a.g - b.g).abs() + (a.b - b.b).abs() + (a.a - b.a).abs()
+}
+
 // These win the first dish in free play.
 pub const first_win: List<Text> = ["gnu", "duo", "bee"]
 
@@ -119,4 +126,35 @@ pub fn tab_to(tab: BrowserTab, target: Str) {
   }
 
   expect tab.is_focused(target)
+}
+
+// Presses Save the picture, and waits for its one file.
+pub fn saved_picture(tab: BrowserTab) -> TestFile {
+  count = tab.downloads().size
+  tab.click("Save the picture")
+
+  // The browser encodes the file in real time, and not by the test's clock.
+  expect becomes_true(10m, () => tab.downloads().size > count)
+  expect tab.downloads().size == count + 1
+  tab.downloads()[count]
+}
+
+// People's games are under these keys, so they're spelled here apart from the page's code.
+table storage_key(way: Way) -> Str {
+  :free  => "progress"
+  :chain => "chain_progress"
+}
+
+pub fn stored_save(tab: BrowserTab, way: Way) -> Text? { tab.stored(:local, storage_key(way)) }
+
+// The page takes this for another tab's save.
+pub fn store_save(tab: BrowserTab, way: Way, save: Str, is_heard: Bool = true) {
+  tab.store(:local, storage_key(way), save, is_heard: is_heard)
+}
+
+// Loads the page afresh with this save.
+pub fn load_save(tab: BrowserTab, way: Way, save: Str) {
+  store_save(tab, way, save)
+  tab.reload()
+  wait(300ms)
 }

@@ -1,6 +1,7 @@
 import test_tabs { becomes_true, css, wait }
 import ./player {
-  drop, dye_samples, first_win, floats_at, open_dish, open_game, play, score, score_and_par,
+  drop, dye_samples, first_win, floats_at, load_save, open_dish, open_game, play, score,
+  score_and_par, store_save, stored_save,
 }
 import ./rules/old_saves { old_save }
 
@@ -49,9 +50,7 @@ test "a win is still there after a reload, and so is the next dish" {
 test "the page still shows every win in an old save" {
   set_time_limit(120s)
   tab = open_game()
-  tab.store(:local, "progress", old_save.utf8_lossy())
-  tab.reload()
-  wait(300ms)
+  load_save(tab, :free, old_save.utf8_lossy())
   expect tab.texts(css("#message .word")).join(" ")
     == "one drop will send every little color swirling across this sleeping moon"
   expect tab.texts(css("#extras small")) == [
@@ -65,9 +64,7 @@ test "the page still shows every win in an old save" {
 test "storage that can't be read gives the first dish" {
   set_time_limit(120s)
   tab = open_game()
-  tab.store(:local, "progress", `{"current": -3}`)
-  tab.reload()
-  wait(300ms)
+  load_save(tab, :free, `{"current": -3}`)
   expect tab.is_visible("Dish 1") and floats_at(tab, -109, 93) == "a stray"
 }
 
@@ -114,7 +111,7 @@ test "a tab that was hidden during another's drops has them when it's shown" {
   tab = open_game()
   tab.hide()
   attempt = `{"unfinished": [[1, [{"word": "gnu", "x": 700, "y": -300}]]]}`
-  tab.store(:local, "progress", attempt)
+  store_save(tab, :free, attempt)
   tab.show()
   wait(300ms)
   expect tab.texts(css(".done")) == ["N", "G"]
@@ -148,13 +145,14 @@ test "however an attempt is opened, its letters are in place, and later drops pl
     wait(200ms)
   }
 
-  (left, attempt) = (tab.texts(css("#left")), tab.stored(:local, "progress"))
+  left = tab.texts(css("#left"))
+  attempt = stored_save(tab, :free) else panic("the attempt wasn't saved")
   if way == "other tab" { tab.click("Start over") } else { open_dish(tab, 1) }
   tab.set_reduced_motion(false)
   match way {
     "shelf" => open_dish(tab, 2)
     "next" => tab.click("Next dish")
-    else => tab.store(:local, "progress", attempt)
+    else => store_save(tab, :free, attempt)
   }
 
   expect tab.texts(css("#left")) == left

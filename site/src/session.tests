@@ -1,7 +1,7 @@
 import test_tabs { BrowserTab, becomes_true, css, wait }
 import ./player {
-  aim, drop, dye_samples, first_win, floats_at, letter_at, open_dish, open_game, play, score,
-  tab_to,
+  aim, drop, dye_samples, first_win, floats_at, letter_at, open_dish, open_game, play,
+  saved_picture, score, store_save, stored_save, tab_to,
 }
 
 with test_tabs
@@ -115,7 +115,7 @@ test "neither Start over nor its Undo loses a drop that this tab hasn't heard of
   button = each("Start over", "Undo")
   if button == "Undo" { tab.click("Start over") }
   attempt = `{"unfinished": [[1, [{"word": "bee", "x": -900, "y": 300}]]]}`
-  tab.store(:local, "progress", attempt, is_heard: false)
+  store_save(tab, :free, attempt, is_heard: false)
   tab.click(button)
   expect score(tab) == "1 drop"
   tab.reload()
@@ -149,25 +149,18 @@ test "an attempt can be brought back when nothing can be saved" {
   expect score(tab) == "2 drops"
 }
 
-fn saved_picture(tab: BrowserTab) -> List<u8> {
-  count = tab.downloads().size
-  tab.click("Save the picture")
-  expect becomes_true(10m, () => tab.downloads().size > count)
-  tab.downloads()[count].body
-}
-
 test "the best win can be seen and saved in the middle of an attempt, which is still there after" {
   set_time_limit(180s)
   tab = open_game()
   play(tab, first_win)
-  (dye, picture) = (dye_samples(tab), saved_picture(tab))
+  (dye, picture) = (dye_samples(tab), saved_picture(tab).body)
   tab.click("Play again")
   drop(tab, "zip", 0, 0)
   drop(tab, "gnu", 700, -300)
   tab.click("See your best")
   wait(500ms)
   expect score(tab) == "3 drops" and tab.texts(css("#recipe li")) == ["gnu", "duo", "bee"]
-  expect dye_samples(tab) == dye and saved_picture(tab) == picture
+  expect dye_samples(tab) == dye and saved_picture(tab).body == picture
   tab.click("Watch again")
   expect not tab.is_visible("Play again")
 
@@ -223,11 +216,11 @@ test "bringing back a win doesn't displace a later one that ties with it" {
   drop(other, "bee", -900, 300)
   play(other, ["gnu", "duo"])
   expect other.texts(css("#recipe li")) == ["bee", "gnu", "duo"]
-  kept = other.stored(:local, "progress")
+  kept = stored_save(other, :free)
   tab.click("Play again")
   tab.click("Undo")
   expect tab.texts(css("#recipe li")) == ["gnu", "duo", "bee"]
-  expect tab.stored(:local, "progress") == kept
+  expect stored_save(tab, :free) == kept
 }
 
 test "a first win doesn't offer See your best while its letters are still moving" {

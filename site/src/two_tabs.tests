@@ -3,7 +3,7 @@
 import json
 import random
 import test_tabs { BrowserTab, css, wait }
-import ./player { drop, open_dish, open_game, play, score, way_on }
+import ./player { drop, open_dish, open_game, play, score, stored_save, way_on }
 import ./rules/chain { Way }
 import ./rules/progress { Progress }
 
@@ -139,8 +139,7 @@ fn Model.expect_shown(self, tab: BrowserTab, screen: Screen) {
 }
 
 fn Model.expect_saved(self, tab: BrowserTab) {
-  key = if @way == :free { "progress" } else { "chain_progress" }
-  kept = json.decode<Progress>(tab.stored(:local, key) else `{}`)
+  kept = json.decode<Progress>(stored_save(tab, @way) else `{}`)
   expect (kept.unfinished.get(1) else []).map(it => it.word) == @attempt
   expect (kept.best.get(1) else []).map(it => it.word) == @best
 }

@@ -2,7 +2,8 @@
 import json
 import test_tabs { BrowserTab, css, wait }
 import ./player {
-  first_win, open_chain, open_dish, open_game, play, score, score_and_par, tab_to, to_come, way_on,
+  first_win, load_save, open_chain, open_dish, open_game, play, score, score_and_par, store_save,
+  stored_save, tab_to, to_come, way_on,
 }
 import ./rules/chain_solver
 import ./rules/game
@@ -111,18 +112,12 @@ test "the offer to undo Start over ends at another tab's drop only in the same w
 test "an altered save's chains are read only as far as they keep the rules" {
   set_time_limit(120s)
   tab = open_chain()
-  tab.store(
-    :local,
-    "chain_progress",
-    """
-      \{"best": [[1, [\{"word": "gnu", "x": 700, "y": -300}, \{"word": "duo", "x": 500, "y": 500},
-        \{"word": "bee", "x": -900, "y": 300}]]],
-      "unfinished": [[1, [\{"word": "grunt", "x": 700, "y": -300}, \{"word": "duo", "x": 500, "y": 500},
-        \{"word": "reef", "x": -900, "y": 300}]]]}
-      """,
-  )
-  tab.reload()
-  wait(300ms)
+  load_save(tab, :chain, """
+    \{"best": [[1, [\{"word": "gnu", "x": 700, "y": -300}, \{"word": "duo", "x": 500, "y": 500},
+      \{"word": "bee", "x": -900, "y": 300}]]],
+    "unfinished": [[1, [\{"word": "grunt", "x": 700, "y": -300}, \{"word": "duo", "x": 500, "y": 500},
+      \{"word": "reef", "x": -900, "y": 300}]]]}
+    """)
   expect score(tab) == "1 drop" and first_caption(tab) == "Dish 1"
   expect to_come(tab) == "T" and not tab.is_visible("See your best")
 }
@@ -130,10 +125,10 @@ test "an altered save's chains are read only as far as they keep the rules" {
 test "an old save belongs to free play, and switching keeps the dish" {
   set_time_limit(120s)
   tab = open_game()
-  tab.store(:local, "progress", old_save.utf8_lossy())
+  store_save(tab, :free, old_save.utf8_lossy())
   tab.reload()
   expect way_on(tab) == "Free play" and tab.count(css(".shelf canvas")) == 20
-  kept = tab.stored(:local, "progress")
+  kept = stored_save(tab, :free)
   tab.click("Word chain")
   tab.reload()
   expect tab.is_visible(css("h2", text: "Dish 21")) and score(tab) == "0 drops"
@@ -143,7 +138,7 @@ test "an old save belongs to free play, and switching keeps the dish" {
   play(tab, ["grunt", "tour", "reef"])
   expect tab.count(css("blockquote")) == 0
   tab.click("Next dish")
-  expect tab.is_visible(css("h2", text: "Dish 2")) and tab.stored(:local, "progress") == kept
+  expect tab.is_visible(css("h2", text: "Dish 2")) and stored_save(tab, :free) == kept
 }
 
 test "twelve chains reveal the whole message, in Word chain alone" {
@@ -158,7 +153,7 @@ test "twelve chains reveal the whole message, in Word chain alone" {
   }
 
   tab = open_chain()
-  tab.store(:local, "chain_progress", json.encode(Progress { ..kept, current: 1 }))
+  store_save(tab, :chain, json.encode(Progress { ..kept, current: 1 }))
   play(tab, ["grunt", "tour", "reef"])
   expect tab.count(css("blockquote")) == 1
   tab.click("Free play")

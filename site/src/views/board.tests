@@ -1,5 +1,7 @@
 import test_tabs { BrowserTab, css, wait }
-import ../player { aim, floats_at, open_game, pixels, play, score, surface_color, tap_milk }
+import ../player {
+  aim, floats_at, open_game, pixels, play, score, stored_save, surface_color, tap_milk,
+}
 
 with test_tabs
 
@@ -65,7 +67,7 @@ test "letting go on the rim beside a hint's cross drops nothing, and on the milk
   tap_milk(tab, -850, 280)
   wait(200ms)
   expect tab.is_visible("Solved in 3 drops, which is right on par.")
-  expect tab.stored(:local, "progress")?.contains(`{"word":"bee","x":-900,"y":300}`) == true
+  expect stored_save(tab, :free)?.contains(`{"word":"bee","x":-900,"y":300}`) == true
 }
 
 test "a hint that comes while the pointer is held off the milk promises no drop" {

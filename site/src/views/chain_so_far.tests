@@ -1,8 +1,8 @@
 import json
 import test_tabs { BrowserTab, css, wait }
 import ../player {
-  aim, click_milk, floats_at, offered, open_chain, play, prompt_of, score, surface_color, tab_to,
-  to_come,
+  aim, click_milk, floats_at, load_save, offered, open_chain, play, prompt_of, score, store_save,
+  surface_color, tab_to, to_come,
 }
 import ../rules/game
 import ../rules/progress { Progress }
@@ -101,7 +101,7 @@ test "a long chain fits a phone, shows its latest word, and can be reached by ke
   kept.record(1, long_chain(40))
   tab = open_chain()
   tab.resize(each(320, 360), 700)
-  tab.store(:local, "chain_progress", json.encode(kept))
+  store_save(tab, :chain, json.encode(kept))
   wait(300ms)
   expect links(tab) == long_chain(40).words() and not tab.overflows_horizontally(css("html"))
   box = tab.bounding_box(css(".links"))
@@ -126,9 +126,7 @@ test "the dish, the field and the tools are in view at 1280 by 720, however long
   kept.record(number, played)
   tab = open_chain()
   tab.resize(1280, 720)
-  tab.store(:local, "chain_progress", json.encode(kept))
-  tab.reload()
-  wait(300ms)
+  load_save(tab, :chain, json.encode(kept))
   expect links(tab).size == size and tab.is_visible(css("h2", text: "Dish {number}"))
   expect_all_in_view(tab)
   for text in ["swirling", "zzz", to_come(tab)] {

@@ -1,8 +1,8 @@
 import json
 import test_tabs { BrowserTab, css, wait }
 import ../player {
-  click_milk, drop, first_win, is_in_view, open_chain, open_dish, open_game, play, prompt_of, score,
-  score_and_par, surface_color,
+  click_milk, drop, first_win, is_in_view, load_save, open_chain, open_dish, open_game, play,
+  prompt_of, score, score_and_par, surface_color,
 }
 import ../rules/chain { Way }
 import ../rules/game
@@ -125,9 +125,7 @@ fn open_attempt(way: Way, number: DishNumber, drops: Int, has_touch: Bool = fals
   kept.record(number, game.replay(recipes.pour(number), long_chain(drops).drops(), way: way))
   tab = open_game(has_touch: has_touch)
   tab.click(way.label)
-  tab.store(:local, if way == :free { "progress" } else { "chain_progress" }, json.encode(kept))
-  tab.reload()
-  wait(300ms)
+  load_save(tab, way, json.encode(kept))
   expect tab.is_visible(css("h2", text: "Dish {number}")) and score(tab) == "{drops} drops"
   tab
 }

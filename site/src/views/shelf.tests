@@ -1,12 +1,11 @@
 import test_tabs { BoundingBox, BrowserTab, TestColor, becomes_true, css, wait }
-import ../player { drop, dye_samples, first_win, open_dish, open_game, play, score, score_and_par }
+import ../player {
+  difference, drop, dye_samples, first_win, open_dish, open_game, plain_milk, play, score,
+  score_and_par, store_save,
+}
 import ../rules/old_saves { old_save }
 
 with test_tabs
-
-fn is_close(a: TestColor, b: TestColor) -> Bool {
-  (a.r - b.r).abs() + (a.g - b.g).abs() + (a.b - b.b).abs() < 90
-}
 
 // A picture is painted once it's scrolled into view.
 fn shelf_picture(tab: BrowserTab) -> List<TestColor> {
@@ -27,8 +26,8 @@ test "a solved dish puts its word and its picture on the shelf" {
   tab.hover(css(".shelf canvas"))
   wait(300ms)
   (large, small) = (dye_samples(tab), dye_samples(tab, canvas: ".shelf canvas"))
-  expect List.filled_by(36, i => is_close(large[i], small[i])).count(it => it) >= 30
-  expect small.count(color => not is_close(color, TestColor { r: 252, g: 248, b: 238 })) >= 10
+  expect List.filled_by(36, i => difference(large[i], small[i])).count(it => it < 90) >= 30
+  expect small.count(color => difference(color, plain_milk) >= 90) >= 10
 }
 
 test "a longer win leaves the shelf as it was, and the shelf opens the best one" {
@@ -102,7 +101,7 @@ fn middle_of(box: BoundingBox) -> F64 { box.x + box.width / 2.0 }
 test "on a phone a win's caption is centered, on one line or else broken before its count" {
   set_time_limit(120s)
   tab = open_game()
-  tab.store(:local, "progress", old_save.utf8_lossy())
+  store_save(tab, :free, old_save.utf8_lossy())
   width = each(280, 320, 360)
   tab.resize(width, 700)
   wait(300ms)

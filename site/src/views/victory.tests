@@ -4,7 +4,8 @@ import test_tabs { TestColor, becomes_true, css, wait }
 import ../art/png { Picture }
 import ../art/reading
 import ../player {
-  click_milk, dye_samples, first_win, floats_at, is_in_view, open_game, play, score, tap_milk,
+  click_milk, difference, dye_samples, first_win, floats_at, is_in_view, open_game, plain_milk,
+  play, saved_picture, score, store_save, tap_milk,
 }
 import ../rules/chain { Way }
 import ../rules/game
@@ -18,23 +19,14 @@ test "the saved picture is a large PNG that's named for its word" {
   set_time_limit(120s)
   tab = open_game()
   play(tab, first_win)
-  tab.click("Save the picture")
-
-  // The browser encodes the file in real time, and not by the test's clock.
-  expect becomes_true(10m, () => not tab.downloads().is_empty())
-  [file] = tab.downloads() else panic("there should be one download")
+  file = saved_picture(tab)
   expect file.name == "soap-words-one.png"
   expect file.body[1..4] == "PNG".bytes
     and file.body.be32(16) == 1800
     and file.body.be32(20) == 2150
 }
 
-fn difference(a: TestColor, b: TestColor) -> Int {
-  (a.r - b.r).abs() + (a.g - b.g).abs() + (a.b - b.b).abs() + (a.a - b.a).abs()
-}
-
 const backdrop = TestColor { r: 0x14, g: 0x24, b: 0x3a, a: 255 }
-const plain_milk = TestColor { r: 252, g: 248, b: 238, a: 255 }
 
 fn is_ink(picture: Picture, x: F64, y: F64) -> Bool {
   difference(picture.color_at(x, y), backdrop) > 200
@@ -79,9 +71,7 @@ test "the saved picture has the finished dye and its caption, even while the dis
   finished = dye_samples(tab)
   tab.set_reduced_motion(false)
   tab.click("Watch again")
-  tab.click("Save the picture")
-  expect becomes_true(10m, () => not tab.downloads().is_empty())
-  picture = png.decode(tab.downloads()[0].body)
+  picture = png.decode(saved_picture(tab).body)
 
   // The milk is 1560 across, and 120 in from the corner. The two pictures can differ where a sample
   // falls on the edge of a streak.
@@ -106,11 +96,10 @@ test "the saved picture has the finished dye and its caption, even while the dis
 test "the same drops give the same picture in both ways, but for a longer last line in a chain" {
   set_time_limit(180s)
   tab = open_game()
-  for saved, way in ["Free play", "Word chain"] {
+  for way in ["Free play", "Word chain"] {
     tab.click(way)
     play(tab, ["grunt", "tour", "reef"])
-    tab.click("Save the picture")
-    expect becomes_true(10m, () => tab.downloads().size > saved)
+    _ = saved_picture(tab)
   }
 
   [free, chain] = tab.downloads().map(file => png.decode(file.body)) else panic("there are two")
@@ -151,7 +140,7 @@ test "the last of the twelve dishes reveals the whole message" {
 
   expect kept.whole_message(:free) is none
   tab = open_game()
-  tab.store(:local, "progress", json.encode(Progress { ..kept, current: 1 }))
+  store_save(tab, :free, json.encode(Progress { ..kept, current: 1 }))
   play(tab, first_win)
   expect tab.texts(css("blockquote"))
     == ["One drop will send every little color swirling across this sleeping moon."]

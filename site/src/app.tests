@@ -2,8 +2,8 @@
 // (-656, 236). The strays are U at (-109, 93) and G at (-74, -235), in a ring of radius 312.
 import test_tabs { BrowserTab, css, wait }
 import ./player {
-  click_milk, drop, dye_samples, first_win, floats_at, letter_at, open_dish, open_game, play, score,
-  surface_color,
+  click_milk, drop, dye_samples, first_win, floats_at, letter_at, open_dish, open_game,
+  open_large_game, play, score, shows_first_cross, surface_color,
 }
 import ./rules/geometry
 import ./rules/recipes
@@ -137,6 +137,19 @@ test "drops that are made in a hurry all play out, and the win waits for the let
   expect score(tab) == "3 drops" and not tab.is_visible("Gathered")
   wait(5s)
   expect tab.is_visible("Gathered") and floats_at(tab, 0, 870) == "a target letter"
+}
+
+test "only a plain letter begins a new word, and the field holds twenty" {
+  set_time_limit(120s)
+  tab = open_large_game()
+  tab.click("Hint")
+  for key in ["ctrl+c", "alt+c", "7"] { tab.press(key) }
+  expect tab.value("Soap word") == "gnu" and shows_first_cross(tab)
+  tab.press("c")
+  expect tab.value("Soap word") == "c" and tab.is_focused("Soap word")
+  expect not shows_first_cross(tab)
+  for _ in 0..25 { tab.press("a") }
+  expect tab.value("Soap word") == "c" + "a".repeat(19)
 }
 
 test "nothing that's done at random breaks the page" {

@@ -16,6 +16,12 @@ pub fn open_game(is_animated: Bool = false, has_touch: Bool = false) -> BrowserT
   tab
 }
 
+pub fn open_large_game() -> BrowserTab {
+  tab = open_game()
+  tab.resize(1280, 800)
+  tab
+}
+
 pub fn pixels(tab: BrowserTab, units: Int) -> F64 {
   F64(units + 1000) * tab.bounding_box(css("#dish")).width / 2000.0
 }
@@ -57,6 +63,12 @@ pub fn floats_at(tab: BrowserTab, x: Int, y: Int) -> Str {
   color = surface_color(tab, x, y + 38)
   if color.a < 255 { return "nothing" }
   if min(color.r, min(color.g, color.b)) > 235 { "a stray" } else { "a target letter" }
+}
+
+// Waits for a frame, and looks where the first dish's first hint has its cross.
+pub fn shows_first_cross(tab: BrowserTab) -> Bool {
+  wait(200ms)
+  surface_color(tab, 700, -300).a == 255
 }
 
 // Reads the letter that floats here. It's white on a bead, and colored on a tile.

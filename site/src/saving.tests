@@ -1,7 +1,7 @@
 import test_tabs { becomes_true, css, wait }
 import ./player {
-  drop, dye_samples, first_win, floats_at, load_save, open_dish, open_game, play, score,
-  score_and_par, store_save, stored_save,
+  drop, dye_samples, first_win, floats_at, load_save, open_dish, open_game, open_large_game, play,
+  score, score_and_par, store_save, stored_save,
 }
 import ./rules/old_saves { old_save }
 
@@ -59,6 +59,19 @@ test "the page still shows every win in an old save" {
     "Dish 21", "Dish 22",
   ]
   expect tab.is_visible(css("h2", text: "Dish 21")) and score(tab) == "2 drops"
+}
+
+test "a drop that's saved after a winning one isn't read, and doesn't spoil the win" {
+  set_time_limit(120s)
+  tab = open_large_game()
+  save = """
+    \{"best": [[1, [\{"word": "gnu", "x": 700, "y": -300}, \{"word": "duo", "x": 500, "y": 500},
+      \{"word": "bee", "x": -900, "y": 300}, \{"word": "cat", "x": 0, "y": 0}]]]}
+    """
+  load_save(tab, :free, save)
+  expect tab.is_visible("Gathered") and score(tab) == "3 drops"
+  expect tab.texts(css("#recipe li")) == ["gnu", "duo", "bee"]
+  expect tab.texts(css("#message small"))[0] == "Dish 1 · 3 drops"
 }
 
 test "storage that can't be read gives the first dish" {

@@ -2,8 +2,8 @@
 import json
 import test_tabs { BrowserTab, css, wait }
 import ./player {
-  first_win, load_save, open_chain, open_dish, open_game, play, score, score_and_par, store_save,
-  stored_save, tab_to, to_come, way_on,
+  first_win, load_save, open_chain, open_dish, open_game, open_large_game, play, score,
+  score_and_par, shows_first_cross, store_save, stored_save, tab_to, to_come, way_on,
 }
 import ./rules/chain_solver
 import ./rules/game
@@ -72,6 +72,15 @@ test "Undo brings back a chain after Start over, until the way is switched" {
   expect score(tab) == "2 drops" and to_come(tab) == "R"
   for button in ["Start over", "Free play", "Word chain"] { tab.click(button) }
   expect score(tab) == "0 drops" and tab.is_disabled("Undo")
+}
+
+test "a hint stays when the way that's on is pressed, and goes at a switch" {
+  set_time_limit(120s)
+  tab = open_large_game()
+  for button in ["Hint", "Free play"] { tab.click(button) }
+  expect tab.value("Soap word") == "gnu" and shows_first_cross(tab)
+  tab.click("Word chain")
+  expect tab.value("Soap word") == "" and not shows_first_cross(tab)
 }
 
 test "a tab keeps its own way, and follows another tab only within it" {

@@ -1,6 +1,7 @@
 import test_tabs { BrowserTab, css, wait }
 import ../player {
-  aim, floats_at, open_game, pixels, play, score, stored_save, surface_color, tap_milk,
+  aim, floats_at, open_game, open_large_game, pixels, play, score, stored_save, surface_color,
+  tap_milk,
 }
 
 with test_tabs
@@ -27,6 +28,15 @@ test "the forecast shows where a letter would go, with an arrow for each push" {
   expect surface_color(tab, -109, 560).a > 100 and surface_color(tab, -109, 610).a == 0
   expect tab.texts(css("#forecast")) == ["After a drop here: Bring in O, N and E. Clear out G."]
   expect not has_dropped(tab)
+}
+
+test "a screen reader is told when a drop would solve the dish" {
+  set_time_limit(120s)
+  tab = open_large_game()
+  play(tab, ["gnu", "duo"])
+  tab.click("Hint")
+  expect tab.texts(css("#forecast[role=status]")) == ["A drop here would solve the dish."]
+  expect score(tab) == "2 drops"
 }
 
 test "letting go off the milk drops nothing, and keeps the word" {
@@ -127,6 +137,17 @@ test "a word can be typed, aimed and dropped with the keyboard alone" {
   expect has_dropped(tab) and floats_at(tab, -109, 358) == "a stray"
   tab.press("g")
   expect tab.value("Soap word") == "g" and tab.is_focused("Soap word")
+}
+
+test "the arrow keys stop the soap at the edge of the milk" {
+  set_time_limit(120s)
+  tab = open_large_game()
+  tab.type("Soap word", "ZIP")
+  tab.press("enter")
+  for _ in 0..25 { tab.press("right") }
+  tab.press("enter")
+  expect score(tab) == "1 drop"
+  expect stored_save(tab, :free)?.contains(`{"word":"zip","x":999,"y":0}`) == true
 }
 
 test "an Enter that's held down picks the word and doesn't drop it" {

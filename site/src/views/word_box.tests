@@ -1,8 +1,8 @@
 import random
 import test_tabs { BrowserTab, css, role, wait }
 import ../player {
-  click_milk, drop, first_win, floats_at, offered, open_dish, open_game, play, prompt_of, score,
-  score_and_par, surface_color,
+  click_milk, drop, first_win, floats_at, offered, open_dish, open_game, open_large_game, play,
+  prompt_of, score, score_and_par, shows_first_cross, surface_color, tap_milk,
 }
 import ../rules/chain { Way }
 
@@ -60,6 +60,36 @@ test "a click on the milk with no word points to the field" {
   expect tab.is_focused("Soap word") and tab.count(css(".beckoning")) == 1
   wait(600ms)
   expect tab.count(css(".beckoning")) == 0
+}
+
+test "a tap on the milk with no word shakes the field, but brings up no keyboard" {
+  set_time_limit(120s)
+  tab = open_game(has_touch: true)
+  tab.resize(390, 844)
+  tap_milk(tab, 0, 0)
+  expect tab.count(css(".beckoning")) == 1 and not tab.is_focused("Soap word")
+  expect score(tab) == "0 drops"
+}
+
+test "picking the hinted word keeps its cross, and picking another loses it for good" {
+  set_time_limit(120s)
+  tab = open_large_game()
+  tab.click("Hint")
+  for (word, has_cross) in [("gnu", true), ("bag", false), ("gnu", false)] {
+    tab.click(role(:option, word))
+    expect tab.value("Soap word") == word and shows_first_cross(tab) == has_cross
+  }
+
+  expect prompt_of(tab) == "GNU pushes G, N and U. Now choose where to drop it."
+}
+
+test "pressing a letter begins a new search, even when the field holds a hint" {
+  set_time_limit(120s)
+  tab = open_large_game()
+  tab.click("Hint")
+  tab.click(css("#strays button", text: "G"))
+  expect tab.value("Soap word") == "" and not shows_first_cross(tab)
+  expect tab.is_visible("Words that push G") and offered(tab)[..3] == ["bag", "gag", "ago"]
 }
 
 test "Enter takes the word that Undo put back to the dish" {

@@ -1,9 +1,9 @@
 import test_tabs { becomes_true, css, wait }
 import ./player {
-  drop, dye_samples, first_win, floats_at, load_save, open_dish, open_game, open_large_game, play,
-  score, score_and_par, store_save, stored_save,
+  drop, dye_samples, first_win, floats_at, load_save, open_chain, open_dish, open_game,
+  open_large_game, play, score, score_and_par, store_save, stored_save,
 }
-import ./rules/old_saves { old_save }
+import ./rules/old_saves { old_chains, old_save }
 
 with test_tabs
 
@@ -46,6 +46,18 @@ test "a win is still there after a reload, and so is the next dish" {
   expect score_and_par(tab) == "0 drops · par 4"
 }
 
+test "a win with words from added_words.txt is still there after a reload" {
+  set_time_limit(120s)
+  tab = open_game()
+  drop(tab, "gnu", 700, -300)
+  drop(tab, "yours", 500, 500)
+  drop(tab, "trees", -900, 300)
+  expect tab.is_visible("Gathered") and score(tab) == "3 drops"
+  tab.reload()
+  wait(500ms)
+  expect tab.texts(css("#recipe li")) == ["gnu", "yours", "trees"] and score(tab) == "3 drops"
+}
+
 // The rules' own tests run as native code, and the page works out its pushes in JavaScript.
 test "the page still shows every win in an old save" {
   set_time_limit(120s)
@@ -59,6 +71,18 @@ test "the page still shows every win in an old save" {
     "Dish 21", "Dish 22",
   ]
   expect tab.is_visible(css("h2", text: "Dish 21")) and score(tab) == "2 drops"
+}
+
+test "chains that were saved before X had new words are all still there" {
+  set_time_limit(120s)
+  tab = open_chain()
+  load_save(tab, :chain, old_chains.utf8_lossy())
+  expect tab.texts(css("#message small"))[..4]
+    == ["Dish 1 · 7 drops", "Dish 2 · 8 drops", "Dish 3 · 6 drops", "Dish 4"]
+  play(tab, ["things"])
+  tab.reload()
+  wait(300ms)
+  expect tab.texts(css("#chain li")) == ["fix", "xylophone", "equinox", "zip", "pat", "things"]
 }
 
 test "a drop that's saved after a winning one isn't read, and doesn't spoil the win" {

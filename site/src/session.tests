@@ -51,7 +51,7 @@ test "a drop after Start over begins a new attempt for good" {
   expect score(tab) == "0 drops" and tab.is_disabled("Undo")
 }
 
-test "so does a drop in another tab" {
+test "another tab's drop after Start over begins a new attempt for good" {
   set_time_limit(120s)
   (first, second) = (open_game(), open_game())
   play(first, ["gnu", "duo"])

@@ -6,6 +6,17 @@ test "the list is in order, with no word twice, and has only small letters" {
   }
 }
 
+test "the list is the original one and just these forty, with no rule for endings" {
+  forty = """
+    asked bigger birds books bugs colors computer dishes doing drops easier eating email friends
+    hands hints keys kids looking makes older played playing really rings running runs says stars
+    things trees uses using words xenon xylem years yesterday yours zones
+    """
+  expect all.filter(text => not original.has(text)).join(" ") == forty.replace("\n", " ")
+  expect all.size == 4187
+  for text in ["computers", "wording"] { expect find(text) is none }
+}
+
 test "only a whole word from the list is found" {
   expect find("milk")?.text == "milk"
   for text in ["", "mil", "milkk", "xyzzy", "milk soap"] { expect find(text) is none }

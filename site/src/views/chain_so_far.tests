@@ -1,5 +1,5 @@
 import json
-import test_tabs { BrowserTab, css, wait }
+import test_tabs { BrowserTab, css, role, wait }
 import ../player {
   aim, click_milk, floats_at, load_save, offered, open_chain, play, prompt_of, score, store_save,
   surface_color, tab_to, to_come,
@@ -42,6 +42,34 @@ test "a word that moves nothing counts and is used up, until Undo frees it" {
   expect tab.value("Soap word") == "dad" and links(tab) == []
   click_milk(tab, 0, 0)
   expect links(tab) == ["dad"]
+}
+
+test "a chain may have both STAR and STARS, but not STARS twice" {
+  set_time_limit(120s)
+  tab = open_chain()
+  play(tab, ["star", "rings", "stars"])
+  expect score(tab) == "3 drops" and to_come(tab) == "S"
+  play(tab, ["stars"])
+  expect prompt_of(tab) == "STARS has been used in this chain."
+  play(tab, ["words"])
+  expect prompt_of(tab) == "WORDS can't come next. The word must begin with S."
+  play(tab, ["says"])
+  expect links(tab) == ["star", "rings", "stars", "says"]
+}
+
+test "FIX leads on to three words, to try, by spelling and by pressed letters" {
+  set_time_limit(120s)
+  tab = open_chain()
+  play(tab, ["fix"])
+  expect tab.is_visible("Words to try") and offered(tab) == ["xenon", "xylem", "xylophone"]
+  tab.click("Find words with N")
+  expect offered(tab) == ["xenon", "xylophone"]
+  tab.type("Soap word", "X")
+  expect offered(tab) == ["xenon", "xylem", "xylophone"]
+  tab.click(role(:option, "xenon"))
+  click_milk(tab, 700, -300)
+  wait(200ms)
+  expect floats_at(tab, -34, -113) == "a target letter" and to_come(tab) == "N"
 }
 
 test "any letter will do once the words for one have run out" {

@@ -1,10 +1,12 @@
 import random
 import test_tabs { BrowserTab, css, role, wait }
 import ../player {
-  click_milk, drop, first_win, floats_at, offered, open_dish, open_game, open_large_game, play,
-  prompt_of, score, score_and_par, shows_first_cross, surface_color, tap_milk,
+  click_milk, drop, first_win, floats_at, offered, open_chain, open_dish, open_game,
+  open_large_game, play, prompt_of, score, score_and_par, shows_first_cross, store_save,
+  surface_color, tap_milk,
 }
 import ../rules/chain { Way }
+import ../rules/old_saves { old_chains }
 
 with test_tabs
 
@@ -24,6 +26,18 @@ test "half a word, or one that isn't in the list, can't be dropped" {
   expect score(tab) == "0 drops" and floats_at(tab, -74, -235) == "a stray"
   tab.type("Soap word", "?!")
   expect tab.is_visible("No word fits.")
+}
+
+test "a listed ending is offered by its spelling, and other endings are refused" {
+  set_time_limit(120s)
+  tab = open_game()
+  tab.type("Soap word", "DROP")
+  expect offered(tab) == ["drop", "drops", "droplet"]
+  for word in ["COMPUTER", "COMPUTERS", "WORDING"] {
+    drop(tab, word, 0, 0)
+    expect score(tab) == "1 drop"
+    expect (prompt_of(tab) == "That isn't in the word list.") == (word != "COMPUTER")
+  }
 }
 
 test "Enter completes a word" {
@@ -140,6 +154,18 @@ test "Enter keeps the word that Undo gave back, though another was picked before
   for target in [role(:option, "ace"), "Undo", "Soap word"] { tab.click(target) }
   tab.press("enter")
   expect tab.value("Soap word") == "gnu" and score(tab) == "0 drops"
+}
+
+test "a word that Undo takes back from an old chain isn't offered, if it can't be dropped again" {
+  set_time_limit(120s)
+  tab = open_chain()
+  store_save(tab, :chain, old_chains.utf8_lossy())
+  for _ in 0..2 { tab.click("Undo") }
+  expect prompt_of(tab) == "ZIP can't come next. The word must begin with X." and offered(tab) == []
+
+  // Pressing a letter empties the field, and pressing it again brings back the words to try.
+  for _ in 0..2 { tab.click("Find words with N") }
+  expect tab.is_visible("Words to try") and offered(tab) == ["xenon", "xylem"]
 }
 
 test "dish 11 takes its own target" {

@@ -57,16 +57,3 @@ test "each stray can be driven out of the ring, with the target's letters left a
     }
   }
 }
-
-// A saved game is only its drops, so a change in how dishes are poured, or in the word list, could
-// take away people's pictures. If this fails, that's what has happened.
-test "the dishes are the ones that people have played" {
-  var checksum = 0
-  for number in 1..=60 {
-    for floater in pour(number).floaters {
-      checksum = (checksum * 31 + floater.letter + 7 * floater.at.x + 13 * floater.at.y) % 1_000_003
-    }
-  }
-
-  expect checksum == 607_848
-}

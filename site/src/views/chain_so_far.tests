@@ -1,12 +1,10 @@
 import json
 import test_tabs { BrowserTab, css, role, wait }
 import ../player {
-  aim, click_milk, floats_at, load_save, offered, open_chain, play, prompt_of, score, store_save,
+  aim, click_milk, floats_at, offered, open_chain, play, prompt_of, score, store_save,
   surface_color, tab_to, to_come,
 }
-import ../rules/game
 import ../rules/progress { Progress }
-import ../rules/recipes { DishNumber }
 import ../rules/samples { all_but_xylophone, long_chain }
 
 with test_tabs
@@ -135,30 +133,4 @@ test "a long chain fits a phone, shows its latest word, and can be reached by ke
   box = tab.bounding_box(css(".links"))
   expect box.height < 60.0 and box.overlaps(tab.bounding_box(css("#chain li:last-child")))
   tab_to(tab, css(".links"))
-}
-
-fn expect_all_in_view(tab: BrowserTab) {
-  expect tab.bounding_box(css("html")).y == 0.0
-  for box in [tab.bounding_box(css(".board"))]
-      + ["Soap word", "Undo", "Start over", "Hint"].map(name => tab.bounding_box(name)) {
-    expect 0.0 <= box.x and box.x + box.width <= 1280.0
-    expect 0.0 <= box.y and box.y + box.height <= 720.0
-  }
-}
-
-test "the dish, the field and the tools are in view at 1280 by 720, however long the chain is" {
-  set_time_limit(120s)
-  (number, size) = (DishNumber(each(1, 8)), each(0, 12, 200))
-  played = game.replay(recipes.pour(number), long_chain(size).drops(), way: :chain)
-  var kept = Progress {}
-  kept.record(number, played)
-  tab = open_chain()
-  tab.resize(1280, 720)
-  load_save(tab, :chain, json.encode(kept))
-  expect links(tab).size == size and tab.is_visible(css("h2", text: "Dish {number}"))
-  expect_all_in_view(tab)
-  for text in ["swirling", "zzz", to_come(tab)] {
-    tab.type("Soap word", text)
-    expect_all_in_view(tab)
-  }
 }

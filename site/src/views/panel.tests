@@ -2,7 +2,7 @@ import json
 import test_tabs { BrowserTab, css, wait }
 import ../player {
   click_milk, drop, first_win, is_in_view, load_save, open_chain, open_dish, open_game, play,
-  prompt_of, score, score_and_par, surface_color,
+  prompt_of, score, score_and_par, surface_color, to_come,
 }
 import ../rules/chain { Way }
 import ../rules/game
@@ -138,11 +138,19 @@ fn out_of_view(tab: BrowserTab, width: Int, height: Int) -> List<Text> {
   parts.filter(part => not is_in_view(tab, part, width, height))
 }
 
-test "the dish, the field and the tools are in view in the usual large windows" {
+test "the dish, the field and the tools are in view in the usual large windows, however long a chain is" {
   set_time_limit(120s)
-  tab = open_attempt(each(Way.free, Way.chain), DishNumber(each(1, 11)), each(0, 12))
-  for (width, height) in [(1280, 720), (1440, 820), (1512, 860), (1536, 864), (1920, 950)] {
+  (way, drops) =
+    each((Way.free, 0), (Way.free, 12), (Way.chain, 0), (Way.chain, 12), (Way.chain, 200))
+  tab = open_attempt(way, DishNumber(each(1, 8, 11)), drops)
+  if way == :chain { expect tab.count(css("#chain li")) == drops }
+  for (width, height) in [(1920, 950), (1536, 864), (1512, 860), (1440, 820), (1280, 720)] {
     expect out_of_view(tab, width, height) == []
+  }
+
+  for text in ["swirling", "zzz", to_come(tab)] {
+    tab.type("Soap word", text)
+    expect out_of_view(tab, 1280, 720) == []
   }
 }
 

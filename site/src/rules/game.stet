@@ -138,26 +138,6 @@ pub fn Game.undo(edit self) -> Drop? {
   @moves.pop()?.drop
 }
 
-// The game that these drops make. It stops at the first one that can't be played.
-pub fn replay(start: Dish, drops: [Drop], way: Way = :free) -> Game {
-  claim result.start == start
-    and result.way == way
-    and result.moves.size <= drops.size
-    and result.drops() == drops[..result.moves.size]
-  claim if drops.get(result.moves.size) is some(next) {
-    result.is_won() or not next.at.is_on_milk() or result.refusal(next.word) is not none
-  }
-
-  var game = Game(start, way)
-  for done, drop in drops {
-    invariant game.start == start and game.way == way and game.drops() == drops[..done]
-
-    if not game.play(drop) { break }
-  }
-
-  game
-}
-
 // However a chain was played, undone or read from a save, it has no word twice.
 pub proof fn no_word_is_used_twice(played: Game, first: Int, second: Int) {
   require played.way == :chain, 0 <= first < second < played.moves.size

@@ -2,6 +2,17 @@ import ./finder
 import ./recipes
 import ./samples { at, chain_of, drop_of, moo, word }
 
+// The game that these drops make, for the tests of any file. It stops at the first one that can't
+// be played. Saves aren't read this way, but by `restored` in progress.stet.
+pub fn replay(start: Dish, drops: [Drop], way: Way = :free) -> Game {
+  var played = Game(start, way)
+  for drop in drops {
+    if not played.play(drop) { break }
+  }
+
+  played
+}
+
 fn clear_k() -> Drop { Drop { word: word("ski"), at: at(0, -300) } }
 fn fetch_o() -> Drop { Drop { word: word("so"), at: at(-950, 0) } }
 

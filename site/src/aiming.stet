@@ -1,10 +1,7 @@
 // Where the soap is being held, by a mouse, a finger or the arrow keys.
-import worker
-import ./rules/chain_solver
 import ./rules/cross
 import ./rules/game { Drop, Move }
 import ./rules/geometry { Point }
-import ./rules/solver
 import ./session
 import ./soap
 
@@ -24,27 +21,9 @@ fn foresee() -> Move? {
   session.game.try_out(Drop { word: try soap.word, at: @aim })
 }
 
-pub fn give_hint() {
-  match session.way {
-    :free => show_hint(solver.hint(session.game.dish()))
-    :chain => find_chain_hint()
-  }
-}
-
-// A chain's hint takes longer, so a worker finds it. The player may have moved on by then.
-pub action find_chain_hint() {
-  restart if running
-
-  soap.clear()
-  asked = copy session.game
-  (dish, earlier) = (copy asked.dish(), asked.words())
-  hint =
-    await worker.run(() => chain_solver.hint(dish, earlier)) else chain_solver.hint(dish, earlier)
-  if session.game == asked and soap.typed.is_empty() { show_hint(hint) }
-}
-
-fn show_hint(hint: Drop?) {
-  soap.take_hint(hint else return)
+// Puts the hint's word in the field, and holds the soap over its cross.
+pub fn take_hint(hint: Drop) {
+  soap.take_hint(hint)
 
   // A pointer that's down still decides where the word would land, if anywhere.
   @chosen = if @pointer_id is none { none } else { @chosen.map(at => snapped(at)) }

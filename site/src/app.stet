@@ -1,6 +1,6 @@
 // Soap Words in Milk: drop words into a dish, and herd the letters that flee from them.
 import worker
-import ./aiming
+import ./hinting
 import ./session
 import ./soap
 import ./views/board { Board }
@@ -11,8 +11,8 @@ import ./views/victory
 // The page's shared workers take jobs in turn, so they're only for what the player is waiting on.
 // Any other job needs a worker of its own.
 claim never uses worker.Workers except [
-  aiming.find_chain_hint,
-  session.find_par,
+  hinting.find_chain_hint,
+  hinting.find_par,
   victory.save_picture,
   worker.keep,
   worker.Kept.run,

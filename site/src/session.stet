@@ -1,13 +1,10 @@
 // The state of the game that's being played, and everything that a player can do to it.
-import worker
 import ./art/scene { Scene }
 import ./art/timeline
 import ./rules/chain { Way }
-import ./rules/chain_solver
 import ./rules/game { Drop, Game }
 import ./rules/geometry { Point }
 import ./rules/recipes { DishNumber }
-import ./rules/solver
 import ./saving
 import ./soap
 import ./speaker
@@ -75,19 +72,6 @@ task finish_resuming {
   run while @mode == :resuming and @scene.is_still(@game)
 
   @mode = :playing
-}
-
-// Par is the number of drops that following every hint would take. It's none until that's known.
-pub var par: Int? = none
-
-task find_par {
-  restart on @number, @way
-
-  @par = none
-  (start, is_chain) = (copy @game.start, @way == :chain)
-  @par = await worker.run(() => {
-    (if is_chain { chain_solver.solve(start) } else { solver.solve(start) })?.size
-  }) else return
 }
 
 // Another tab may play this dish too. An attempt that ends there stays here, where it does no harm.

@@ -5,11 +5,8 @@ import ./player {
   first_win, load_save, open_chain, open_dish, open_game, open_large_game, play, score,
   score_and_par, shows_first_cross, store_save, stored_save, tab_to, to_come, way_on,
 }
-import ./rules/chain_solver
-import ./rules/game
 import ./rules/old_saves { old_save }
-import ./rules/progress { Progress }
-import ./rules/recipes { DishNumber }
+import ./rules/samples { all_but_the_first_won }
 
 with test_tabs
 
@@ -152,17 +149,8 @@ test "an old save belongs to free play, and switching keeps the dish" {
 
 test "twelve chains reveal the whole message, in Word chain alone" {
   set_time_limit(120s)
-  var kept = Progress {}
-  for number in 2..=12 {
-    dish = recipes.pour(DishNumber(number))
-    kept.record(
-      DishNumber(number),
-      game.replay(dish, chain_solver.solve(dish) else [], way: :chain),
-    )
-  }
-
   tab = open_chain()
-  store_save(tab, :chain, json.encode(Progress { ..kept, current: 1 }))
+  store_save(tab, :chain, json.encode(all_but_the_first_won(:chain)))
   play(tab, ["grunt", "tour", "reef"])
   expect tab.count(css("blockquote")) == 1
   tab.click("Free play")

@@ -1,7 +1,5 @@
 import ../rules/game { Drop }
-import ../rules/recipes
-import ../rules/samples { at, moo, word }
-import ../rules/solver
+import ../rules/samples { at, game_at_par, moo, word }
 import ./dyes
 import ./vector { Vector }
 
@@ -67,11 +65,6 @@ test "none of the first dye sinks in an ordinary game" {
   first = picture(Game(played.start), fine_spacing).blots.map(blot => (blot.color, blot.opacity))
   last = picture(played, fine_spacing)
   expect last.blots[..first.size].map(blot => (blot.color, blot.opacity)) == first
-}
-
-fn game_at_par(number: recipes.DishNumber) -> Game {
-  dish = recipes.pour(number)
-  game.replay(dish, solver.solve(dish) else panic("the dish wasn't solved"))
 }
 
 test "the shelf's picture of SLEEPING has all the dye that the dish has" {

@@ -1,8 +1,8 @@
-// Hints and par for a word chain. A word also decides which can follow it, so this plans a few
+// Finds a hint for a word chain. A word also decides which can follow it, so this plans a few
 // drops ahead. Like the solver for free play, it only proposes drops.
 import ./chain
 import ./dish { Dish }
-import ./game { Drop, Game }
+import ./game { Drop }
 import ./geometry { Point }
 import ./solver { Effect, total_trouble }
 import ./words
@@ -36,17 +36,6 @@ pub fn hint(dish: Dish, earlier: [Text]) -> Drop? {
   })
 
   (best_plan(bold, earlier, 1) else careful).drops[0]
-}
-
-// The drops that following every hint would make, or none if those don't solve the dish.
-pub fn solve(dish: Dish) -> List<Drop>? {
-  var game = Game(dish, :chain)
-  for _ in 0..solver.patience {
-    if not game.play(try hint(game.dish(), game.words())) { return none }
-    if game.is_won() { return game.drops() }
-  }
-
-  none
 }
 
 // The plan that wins soonest, or else the cheapest, when these are given up to so many more drops.

@@ -1,11 +1,13 @@
 import random
+import ./game { Game }
+import ./hints { solve }
 import ./recipes { DishNumber }
 import ./samples { after_careless_drops, all_but_xylophone, at, chain_of, drop_of, walled_in, word }
 
 // This takes each hint as a player would, and gives up after a hundred.
 fn follow_hints(take played: Game) -> Game {
   limit = played.moves.size + 100
-  while hint(played.dish(), played.words()) is some(drop) {
+  while hints.hint(played.dish(), :chain, played.words()) is some(drop) {
     expect played.play(drop) and played.moves.size <= limit
   }
 
@@ -16,13 +18,13 @@ test "the hints solve each of the message's dishes in 15 drops at most, and that
   set_time_limit(120s)
   dish = recipes.pour(DishNumber(each(1..=12)))
   played = follow_hints(Game(dish, :chain))
-  expect played.is_won() and played.moves.size <= 15 and solve(dish) == played.drops()
+  expect played.is_won() and played.moves.size <= 15 and solve(dish, :chain) == played.drops()
 }
 
 test "the hints solve each of the first 100 dishes as a chain" {
   set_time_limit(120s)
   dish = recipes.pour(DishNumber(each(1..=100)))
-  expect game.replay(dish, solve(dish) else [], way: :chain).is_won()
+  expect game.replay(dish, solve(dish, :chain) else [], way: :chain).is_won()
 }
 
 test "a hint is a long word if that's the only one, and any unused word once a letter has run out" {
@@ -44,12 +46,12 @@ test "the hints still solve a dish after the player's own chain" {
 
 test "the hints solve a chain that has a letter walled in, or like letters in a heap" {
   set_time_limit(120s)
-  expect solve(walled_in()) is not none
+  expect solve(walled_in(), :chain) is not none
 
   // These are VOODOO, REFEREE, POSSESS and ASSESS.
   dish = recipes.pour(each(1262, 1687, 2886, 3206))
   heap = Drop { word: word(dish.target), at: at(-900, 300) }
-  expect solve(game.replay(dish, List.filled(6, heap)).dish()) is not none
+  expect solve(game.replay(dish, List.filled(6, heap)).dish(), :chain) is not none
 }
 
 test "there's a hint until the whole list has been used" {

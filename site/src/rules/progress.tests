@@ -1,12 +1,12 @@
+import ./hints
 import ./samples { all_but_xylophone, at, chain_of, drop_of, word }
-import ./solver
 
 // A win that begins with this many drops that push nothing.
 fn win(number: DishNumber, wasted: Int = 0) -> Game {
   dish = recipes.pour(number)
   idle =
     words.all.first_where(text => not text.bytes.any(it => dish.has(it))) else panic("no idle word")
-  solution = solver.solve(dish) else panic("the dish wasn't solved")
+  solution = hints.solve(dish, :free) else panic("the dish wasn't solved")
   game.replay(dish, List.filled(wasted, Drop { word: word(idle), at: at(0, 0) }) + solution)
 }
 

@@ -1,9 +1,11 @@
 // Small dishes that are laid out by hand, for the tests of other files.
 import random
-import ./chain
+import ./chain { Way }
 import ./dish { Dish, Floater }
 import ./game { Drop, Game }
 import ./geometry { Coordinate, Point, Ring }
+import ./hints
+import ./progress { Progress }
 import ./recipes { DishNumber }
 import ./words { Letter, Word }
 
@@ -85,4 +87,20 @@ pub fn long_chain(size: Int) -> Game {
   }
 
   played
+}
+
+// The win that following every hint makes.
+pub fn game_at_par(number: DishNumber, way: Way = :free) -> Game {
+  dish = recipes.pour(number)
+  game.replay(dish, hints.solve(dish, way) else panic("the dish wasn't solved"), way: way)
+}
+
+// The first dish is open, and it's the only one of the message's that hasn't been won.
+pub fn all_but_the_first_won(way: Way) -> Progress {
+  var kept = Progress {}
+  for number in 2..=12 {
+    kept.record(DishNumber(number), game_at_par(DishNumber(number), way: way))
+  }
+
+  Progress { ..kept, current: 1 }
 }

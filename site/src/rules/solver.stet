@@ -1,8 +1,8 @@
-// Looks a drop or two ahead, to give hints and to set each dish's par. It only proposes drops,
-// which are then played by the same rules as anyone's.
+// Looks a drop or two ahead, to find a hint for free play. It only proposes drops, which are then
+// played by the same rules as anyone's.
 import math { tau }
 import ./dish { Dish, Floater }
-import ./game { Drop, Game }
+import ./game { Drop }
 import ./geometry { Point, distance }
 import ./push
 import ./words { Word, appearances }
@@ -16,29 +16,11 @@ const finalists = 24
 // A drop that takes away less trouble than this is only marking time.
 pub const least_progress = 40
 
-// The solver gives up after this many drops. A target with three or four like letters can take
-// over 30.
-pub const patience = 100
-
 // A word, with the pushes that it gives as pairs of a floater's index and a count.
 pub data Effect { text: Text, pushes: List<(Int, Int)> }
 
 // The drop that leaves the dish nearest to solved, or none if it's solved already.
-pub fn hint(dish: Dish) -> Drop? { best_drop(dish, effects_on(dish)) }
-
-// The drops that following every hint would make, or none if those don't solve the dish.
-pub fn solve(dish: Dish) -> List<Drop>? {
-  effects = effects_on(dish)
-  var game = Game(dish)
-  for _ in 0..patience {
-    if not game.play(try best_drop(game.dish(), effects)) { return none }
-    if game.is_won() { return game.drops() }
-  }
-
-  none
-}
-
-fn best_drop(dish: Dish, effects: [Effect]) -> Drop? {
+pub fn hint(dish: Dish, effects: [Effect]) -> Drop? {
   if dish.is_solved() { return none }
 
   drop = try greedy_drop(dish, effects)
@@ -75,7 +57,7 @@ fn trouble_after_reply(dish: Dish, effects: [Effect]) -> Int {
 }
 
 // Many words do the same to a dish, so this keeps just the shortest of each kind.
-fn effects_on(dish: Dish) -> List<Effect> {
+pub fn effects_on(dish: Dish) -> List<Effect> {
   var seen = Set<List<(Int, Int)>>(), effects = List<Effect>()
   for text in words.shortest_first {
     if text.size > longest_word { break }

@@ -1,6 +1,6 @@
 // Everything beside the dish.
 import icons { Icon }
-import ../aiming
+import ../hinting
 import ../rules/chain { Way }
 import ../session
 import ../speaker
@@ -15,7 +15,7 @@ pub view Panel() {
       <h2>"Dish {session.number}"</h2>
       <p id="score">
         <strong>{session.game.moves.size.with_noun("drop", "drops")}</strong>
-        if session.par is some(par) { " · par {par}" }
+        if hinting.par is some(par) { " · par {par}" }
       </p>
       <button
         class="ghost icon small"
@@ -63,7 +63,7 @@ view Tools() {
     <button
       disabled={session.game.is_won()}
       on.click={
-        aiming.give_hint()
+        hinting.give_hint()
         Window.focus("dish")
       }
     >

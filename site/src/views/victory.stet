@@ -4,6 +4,7 @@ import icons { Icon }
 import worker
 import ../art/poster
 import ../art/scene
+import ../hinting
 import ../rules/tally
 import ../session
 import ./word_box { Spelled }
@@ -14,7 +15,7 @@ pub view Victory() {
   <div class="victory">
     <h3>"Gathered"</h3>
     <p class="won-word">{session.game.start.target.upper_ascii()}</p>
-    <p id="verdict" role="status">{tally.verdict(session.game.moves.size, session.par)}</p>
+    <p id="verdict" role="status">{tally.verdict(session.game.moves.size, hinting.par)}</p>
     // This takes the focus without `autofocus`, which would scroll a small screen away from the
     // milk. The Space that made the winning drop may still be held down.
     <button

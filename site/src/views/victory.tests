@@ -8,10 +8,7 @@ import ../player {
   play, saved_picture, score, store_save, tap_milk,
 }
 import ../rules/chain { Way }
-import ../rules/game
-import ../rules/progress { Progress }
-import ../rules/recipes { DishNumber }
-import ../rules/solver
+import ../rules/samples { all_but_the_first_won }
 
 with test_tabs
 
@@ -132,15 +129,10 @@ test "watching again plays the same drops to the same picture" {
 
 test "the last of the twelve dishes reveals the whole message" {
   set_time_limit(120s)
-  var kept = Progress {}
-  for number in 2..=12 {
-    dish = recipes.pour(DishNumber(number))
-    kept.record(DishNumber(number), game.replay(dish, solver.solve(dish) else []))
-  }
-
+  kept = all_but_the_first_won(:free)
   expect kept.whole_message(:free) is none
   tab = open_game()
-  store_save(tab, :free, json.encode(Progress { ..kept, current: 1 }))
+  store_save(tab, :free, json.encode(kept))
   play(tab, first_win)
   expect tab.texts(css("blockquote"))
     == ["One drop will send every little color swirling across this sleeping moon."]

@@ -1,6 +1,6 @@
 // The field for the soap word, with the list of words under it.
 import widgets/combobox { Listbox }
-import ../aiming
+import ../hinting
 import ../art/dyes
 import ../rules/finder
 import ../rules/tally
@@ -50,7 +50,7 @@ live prompt = if session.refusal is some(refusal) {
   }
 
   "{tally.what_it_pushes(word.text, session.game.start)} {next}"
-} else if soap.spelling.is_empty() and aiming.find_chain_hint.running {
+} else if soap.spelling.is_empty() and hinting.find_chain_hint.running {
   "Looking for a hint…"
 } else if soap.spelling.is_empty() {
   "Type a word or pick one. Press any letters above to find words that push them."

@@ -90,7 +90,7 @@ fn animate(canvas: HTMLCanvasElement) {
 
     if fit(milk.canvas) or painted_version != session.dye_version {
       start_frame(milk)
-      paint_milk(milk, session.scene.marbling)
+      paint_milk(milk, session.shown.scene.marbling)
       painted_version = session.dye_version
     }
 
@@ -106,8 +106,8 @@ fn paint_above_milk(pen: CanvasRenderingContext2D, seconds: F64) {
     paint_label(pen, move.drop, session.seen_dish)
   }
 
-  now = F64(session.scene.tick) + session.between_ticks
-  paint_surface(pen, session.game, session.moves_drawn, now, seconds)
+  now = F64(session.shown.scene.tick) + session.between_ticks
+  paint_surface(pen, session.game, session.shown.moves_drawn(), now, seconds)
   if aiming.forecast is some(move) { paint_soap(pen, move) }
   if soap.hinted_place is some(place) { paint_cross(pen, place) }
 }

@@ -34,7 +34,7 @@ pub view Victory() {
     <h3>"The soap you used"</h3>
     <ol id="recipe">
       for i, drop in session.game.drops() key i {
-        <li class="soap" aria-current={i == session.scene.moves_shown}>
+        <li class="soap" aria-current={i == session.moves_shown}>
           <Spelled word={drop.word.text}/>
         </li>
       }

@@ -1,6 +1,7 @@
 // Soap Words in Milk: drop words into a dish, and herd the letters that flee from them.
 import worker
 import ./hinting
+import ./other_tabs  // Nothing calls this, but its tasks start with the page.
 import ./session
 import ./soap
 import ./views/board { Board }

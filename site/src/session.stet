@@ -1,7 +1,6 @@
 // The dish that's open, and everything that a player can do to it.
-import ./art/timeline
 import ./rules/chain { Way }
-import ./rules/game { Drop }
+import ./rules/game { Drop, Game }
 import ./rules/geometry { Point }
 import ./rules/recipes { DishNumber }
 import ./saving
@@ -51,37 +50,21 @@ pub live is_armed = soap.word is not none and @refusal is none
 tested claim @game.start == recipes.pour(@number) and @game.way == @way
 
 // Saving this game replaces the dish's saved attempt, so that has to be the one that's being
-// played. A win takes no drops, so looking at one saves nothing.
+// played. other_tabs.stet sees to that. A win takes no drops, so looking at one saves nothing.
 tested claim if @is_seeing_best {
   @game.is_won()
 } else if @has_saved_attempt {
   @game == @progress.game_to_open(@number, @way)
 }
 
-// Another tab may play this dish too. An attempt that ends there stays here, where it does no harm.
-task follow_other_tabs {
-  run while @has_saved_attempt and not @is_seeing_best
-  restart on @progress
-
-  attempt = @progress.game_to_open(@number, @way)
-  if attempt != @game { show(Showing(attempt)) }
-}
-
-// Another tab has made a drop on this dish, or saved a win there.
-task end_offer {
-  restart on saving.drop_count(@number, @way), @progress.best.get(@number)
-
-  forget_set_aside()
-}
-
-fn show(take other: Showing) {
-  change(it => it = copy other)
+pub fn show(take game: Game, is_seeing_best: Bool = false) {
+  change(it => it = Showing(game, is_seeing_best: is_seeing_best))
   soap.clear()
 }
 
 pub fn open(chosen: DishNumber) {
   @number = chosen
-  show(Showing(@progress.game_to_open(chosen, @way)))
+  show(@progress.game_to_open(chosen, @way))
   saving.set_current(chosen, @way)
 }
 
@@ -94,7 +77,7 @@ pub fn choose_way(chosen: Way) {
   open(@number)
 }
 
-pub fn see_best() { show(Showing(@best else return, is_seeing_best: true)) }
+pub fn see_best() { show(@best else return, is_seeing_best: true) }
 
 pub fn drop_at(at: Point) {
   word = soap.word else return
@@ -130,45 +113,10 @@ fn bring_back() {
   saving.bring_back(@number, @game)
 }
 
-fn forget_set_aside() {
+pub fn forget_set_aside() {
   if @game_set_aside is not none { change(it => it.forget_set_aside()) }
 }
 
-// How far the clock has got toward the scene's next tick, from 0 to 1.
-pub var between_ticks = 0.0
-
-// With reduced motion, how long the scene has waited to show its next move.
-var seconds_at_rest = 0.0
-
-pub fn watch_again() {
-  @seconds_at_rest = 0.0
-  change(it => it.watch_again())
-}
-
-fn step_scene() { change(it => it.step()) }
-
-pub fn let_time_pass(seconds: F64) {
-  if @shown.is_still() { return }
-
-  // A scene that has fallen behind the game hurries.
-  moves_behind = @game.moves.size - @moves_shown
-  speed = if @shown.mode == :watching { 1 } else { min(2 * moves_behind - 1, 5) }
-  @between_ticks += seconds * timeline.ticks_a_second * F64(speed)
-  while @between_ticks >= 1.0 {
-    step_scene()
-    @between_ticks -= 1.0
-  }
-}
-
-// For someone who has asked for less motion, a move happens all at once. If they're watching a game
-// again, it rests for a second first.
-pub fn skip_a_move(seconds: F64) {
-  if @shown.is_still() { return }
-
-  @seconds_at_rest += seconds
-  if @shown.mode == :watching and @seconds_at_rest < 1.0 { return }
-  @seconds_at_rest = 0.0
-
-  before = @moves_shown
-  while @moves_shown == before { step_scene() }
-}
+// These two are for playback.stet, which says when the scene moves.
+pub fn step_scene() { change(it => it.step()) }
+pub fn watch_again() { change(it => it.watch_again()) }

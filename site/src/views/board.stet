@@ -4,6 +4,7 @@ import ../aiming
 import ../art/forecast_painter { paint_cross, paint_label, paint_paths, paint_soap }
 import ../art/milk_painter { paint_milk, start_frame }
 import ../art/surface_painter { paint_surface }
+import ../playback
 import ../rules/geometry { Point }
 import ../rules/tally
 import ../session
@@ -85,7 +86,7 @@ fn animate(canvas: HTMLCanvasElement) {
 
     // A hidden tab gets no frames, so a long gap counts as a short one.
     seconds = min(now - last_frame, 100.0) / 1000.0
-    if is_calm { session.skip_a_move(seconds) } else { session.let_time_pass(seconds) }
+    if is_calm { playback.skip_a_move(seconds) } else { playback.let_time_pass(seconds) }
     last_frame = now
 
     if fit(milk.canvas) or painted_version != session.dye_version {
@@ -106,7 +107,7 @@ fn paint_above_milk(pen: CanvasRenderingContext2D, seconds: F64) {
     paint_label(pen, move.drop, session.seen_dish)
   }
 
-  now = F64(session.shown.scene.tick) + session.between_ticks
+  now = F64(session.shown.scene.tick) + playback.between_ticks
   paint_surface(pen, session.game, session.shown.moves_drawn(), now, seconds)
   if aiming.forecast is some(move) { paint_soap(pen, move) }
   if soap.hinted_place is some(place) { paint_cross(pen, place) }

@@ -5,6 +5,7 @@ import worker
 import ../art/poster
 import ../art/scene
 import ../hinting
+import ../playback
 import ../rules/tally
 import ../session
 import ./word_box { Spelled }
@@ -57,7 +58,7 @@ view Keepsakes() {
     </button>
     <button
       on.click={
-        session.watch_again()
+        playback.watch_again()
         Window.scroll_into_view("board")
       }
     >

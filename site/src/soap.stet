@@ -1,4 +1,5 @@
 // The word that's being chosen, and what the list of words is being searched for.
+import ./given_word
 import ./rules/game { Drop }
 import ./rules/geometry { Point }
 import ./rules/words
@@ -11,12 +12,6 @@ pub live word = words.find(@spelling)
 pub var prefix = ""
 pub var wanted_letters: List<u8> = []
 
-// A word that Undo or a hint has put in the field. It's offered first, since Enter takes an offer.
-pub var given: Text? = none
-
-// This goes up even when the same word is given again.
-pub var times_given = 0
-
 // The place that a hint gave for this word. It's forgotten as soon as the word changes.
 pub var hinted_place: Point? = none
 
@@ -26,8 +21,8 @@ pub fn type_in(text: Str) {
   @typed = text
   @prefix = tidied(text)
   @wanted_letters = []
-  @given = none
   @hinted_place = none
+  given_word.forget()
 }
 
 pub fn pick(text: Str) {
@@ -35,11 +30,11 @@ pub fn pick(text: Str) {
   @typed = text
 }
 
+// Puts a word from Hint or Undo in the field.
 pub fn give(text: Str) {
   clear()
   @typed = text
-  @given = text
-  @times_given += 1
+  given_word.remember(text)
 }
 
 pub fn take_hint(hint: Drop) {

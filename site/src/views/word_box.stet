@@ -1,5 +1,6 @@
 // The field for the soap word, with the list of words under it.
 import widgets/combobox { Listbox }
+import ../given_word
 import ../hinting
 import ../art/dyes
 import ../rules/finder
@@ -23,18 +24,8 @@ live offer = if session.refusal is not none {
     words: finder.pushing(soap.wanted_letters, session.game.start, @choices),
   }
 } else {
-  Offer { heading: "Words to try", words: given_first(finder.to_try(session.seen_dish, @choices)) }
-}
-
-fn given_first(take found: List<Text>) -> List<Text> {
-  given = soap.given else return found
-
-  // Undo can take back a word that only the original list allowed.
-  if not @choices.has(given) { return found }
-  found.retain(word => word != given)
-  found.insert(0, given)
-  found.truncate(finder.most_offered)
-  found
+  found = finder.to_try(session.seen_dish, @choices)
+  Offer { heading: "Words to try", words: given_word.put_first(found, @choices) }
 }
 
 live prompt = if session.refusal is some(refusal) {
@@ -82,13 +73,7 @@ fn pick(word: Str) {
 
 pub view WordBox() {
   live list = combobox.choices(@offer.words, mode: :always_open, on.pick: pick(value))
-
-  // The list stays at the last word that was picked, and Enter would take that one again.
-  task go_to_given_word {
-    restart on soap.times_given
-
-    @list.start_over()
-  }
+  live _given_word = given_word.make_active_in(@list)
 
   <div class="word-box" class.chained={session.way == :chain} class.beckoning={beckon.running}>
     <p id="prompt" role="status">{@prompt}</p>

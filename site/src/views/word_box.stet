@@ -28,35 +28,47 @@ live offer = if session.refusal is not none {
   Offer { heading: "Words to try", words: given_word.put_first(found, @choices) }
 }
 
-live prompt = if session.refusal is some(refusal) {
-  match refusal {
-    :used => "{soap.spelling.upper_ascii()} has been used in this chain."
-    :must_begin_with(letter) => wrong_beginning(letter)
-  }
-} else if soap.word is some(word) {
-  next = if soap.hinted_place is none {
-    "Now choose where to drop it."
-  } else {
-    "Try it on the cross."
-  }
-
-  "{tally.what_it_pushes(word.text, session.game.start)} {next}"
-} else if soap.spelling.is_empty() and hinting.find_chain_hint.running {
-  "Looking for a hint…"
-} else if soap.spelling.is_empty() {
-  "Type a word or pick one. Press any letters above to find words that push them."
-} else if @offer.words.first()?.starts_with(soap.spelling) == true {
-  "Keep typing, or pick a word."
-} else if not words.all.any(word => word.starts_with(soap.spelling)) {
-  "That isn't in the word list."
-} else if session.next_letter is some(letter) and soap.spelling[0] != letter {
-  wrong_beginning(letter)
-} else {
-  "Every word that begins like that has been used."
+live prompt = match soap.word {
+  some(word) => about_word(word.text)
+  none if soap.spelling.is_empty() => about_empty_field()
+  none => about_beginning(soap.spelling)
 }
 
-fn wrong_beginning(letter: u8) -> Text {
-  "{soap.spelling.upper_ascii()} can't come next. The word must begin with {tally.capital(letter)}."
+fn about_word(text: Str) -> Text {
+  match session.refusal {
+    some(:used) => "{text.upper_ascii()} has been used in this chain."
+    some(:must_begin_with(letter)) => wrong_beginning(text, letter)
+    none => "{tally.what_it_pushes(text, session.game.start)} {where_to_drop()}"
+  }
+}
+
+fn where_to_drop() -> Str {
+  if soap.hinted_place is none { "Now choose where to drop it." } else { "Try it on the cross." }
+}
+
+fn about_empty_field() -> Text {
+  if hinting.find_chain_hint.running { return "Looking for a hint…" }
+  "Type a word or pick one. Press any letters above to find words that push them."
+}
+
+// The field holds something that isn't a listed word, or isn't one yet.
+fn about_beginning(text: Str) -> Text {
+  // A dead end is offered the nearest words too, so the first offer has to be compared with it.
+  if @offer.words.first()?.starts_with(text) == true { return "Keep typing, or pick a word." }
+
+  // This comes before the chain's reasons, since a spelling that no word has would fail anywhere.
+  if not words.all.any(word => word.starts_with(text)) { return "That isn't in the word list." }
+
+  // So some words begin like that, and none is offered. A chain has two reasons for that.
+  if session.next_letter is some(letter) and text[0] != letter {
+    wrong_beginning(text, letter)
+  } else {
+    "Every word that begins like that has been used."
+  }
+}
+
+fn wrong_beginning(text: Str, letter: u8) -> Text {
+  "{text.upper_ascii()} can't come next. The word must begin with {tally.capital(letter)}."
 }
 
 // The field shakes while this runs.

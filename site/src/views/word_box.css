@@ -1,6 +1,6 @@
 .word-box {
   display: grid;
-  grid-template: "field" "prompt" "offer" "list" 7.3rem / minmax(0, 1fr);
+  grid-template: "field" "prompt" "offer" "list" minmax(0, 7.3rem) / minmax(0, 1fr);
   gap: 0.45rem;
 }
 
@@ -51,27 +51,39 @@
   scrollbar-width: thin;
 }
 
-/* In a large window the list gives up whatever room it takes to keep Undo, Start over and Hint in
-   view. The lengths are what the rest of the panel needs, which is more with a touch screen. */
-@media (min-width: 1280px) and (min-height: 720px) {
-  .word-box {
-    --rest: 27.5rem;
-    grid-template-rows: auto auto auto minmax(0, 7.3rem);
-    max-height: calc(100dvh - var(--rest) - var(--for-touch, 0rem));
-  }
+/* Undo, Start over and Hint come under this box, and are kept in view by limiting its height. Only
+   the list's row can shrink, so a longer prompt takes its room from the list too.
 
-  .chained { --rest: 31.8rem; margin-top: -0.5rem }
-  .chained p { margin: 0 }
-}
+   The limit is the window's height less --rest, which is what the rest of the page needs down to the
+   foot of the tools. To work that out again, open a window of 1280 by 720, take the bottom of .tools
+   less the height of .word-box, in rem, and add a margin of about 0.4:
+
+                    mouse   --rest   touch screen
+       free play    27.1    27.5     29.4
+       word chain   31.4    31.8     34.0
+
+   A touch screen has taller buttons, and --for-touch is the most that they add in either way.
+   panel.tests fails if a length is too small. */
+.word-box { --rest: 27.5rem; --for-touch: 0rem }
+.chained { --rest: 31.8rem }
 
 @media (pointer: coarse) {
   .word-box { --for-touch: 2.6rem }
 }
 
-/* In a short window the chain takes its room from the list. The box's height is fixed, so a longer
-   prompt does too, and Undo, Start over and Hint stay in view. */
+@media (min-width: 1280px) and (min-height: 720px) {
+  .word-box { max-height: calc(100dvh - var(--rest) - var(--for-touch)) }
+}
+
+/* In any short window that has the panel beside the dish, a chain's box is what fits in 720 pixels.
+   That's 45rem less its --rest, rounded down. */
 @media (min-width: 821px) and (max-height: 819px) {
-  .chained { grid-template-rows: auto auto auto minmax(0, 1fr); height: 13rem; margin-top: -0.5rem }
+  .chained { height: 13rem }
+}
+
+/* Under either limit, a chain gives up its margins to leave more for the list. */
+@media (min-width: 1280px) and (min-height: 720px), (min-width: 821px) and (max-height: 819px) {
+  .chained { margin-top: -0.5rem }
   .chained p { margin: 0 }
 }
 

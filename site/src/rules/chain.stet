@@ -20,12 +20,23 @@ pub spec fn may_follow(earlier: [Text], word: Str) -> Bool {
 }
 
 // The same exception, as it was before any words were added: the chain has none of those, and the
-// original list has no unused word that links.
+// original list has no unused word that links. A letter that ran out may have new words now, but
+// that shouldn't cost anyone a saved game.
 pub spec fn follows_a_spent_letter(earlier: [Text], word: Str) -> Bool {
   not earlier.has(word)
     and (every new in words.added { new != word and not earlier.has(new) })
     and earlier.last() is some(last)
     and every other in words.original { earlier.has(other) or not links(last, other) }
+}
+
+// The code for the spec above, which shares nothing with it.
+pub fn check_follows_a_spent_letter(earlier: [Text], word: Str) -> Bool {
+  claim result == follows_a_spent_letter(earlier, word)
+
+  if earlier.has(word) or words.added.any(new => new == word or earlier.has(new)) { return false }
+  last = earlier.last() else return false
+  letter = last.bytes.last() else return true
+  words.original.all(other => other.bytes.first() != letter or earlier.has(other))
 }
 
 spec fn links(before: Str, after: Str) -> Bool {
@@ -61,16 +72,6 @@ pub fn refusal(earlier: [Text], word: Str) -> Refusal? {
   // This saves a search of the list for nearly every word of a saved chain.
   if word.bytes.first() == earlier.last()?.bytes.last() { return none }
   :must_begin_with(try next_letter(earlier))
-}
-
-// A letter that ran out may have new words now, but that shouldn't cost anyone a saved game.
-pub fn was_free_to_follow(earlier: [Text], word: Str) -> Bool {
-  claim result == follows_a_spent_letter(earlier, word)
-
-  if earlier.has(word) or words.added.any(new => new == word or earlier.has(new)) { return false }
-  last = earlier.last() else return false
-  letter = last.bytes.last() else return true
-  words.original.all(other => other.bytes.first() != letter or earlier.has(other))
 }
 
 // Every word that can follow those, with the shortest first.

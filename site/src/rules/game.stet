@@ -70,6 +70,8 @@ pub fn Game.choices(self) -> List<Text> {
   }
 
   if @is_won() { return [] }
+
+  // This sort equals `words.shortest_first`, but a proof can't tell that that has the same words.
   if @way == :free { words.all.sorted_by(text => text.size) } else { chain.choices(@words()) }
 }
 
@@ -124,7 +126,7 @@ pub fn Game.play_saved(edit self, drop: Drop) -> Bool {
 
   if @play(drop) { return true }
   if @is_won() or not drop.at.is_on_milk() { return false }
-  if not chain.was_free_to_follow(@words(), drop.word.text) { return false }
+  if not chain.check_follows_a_spent_letter(@words(), drop.word.text) { return false }
   @moves.push(outcome(@dish(), drop))
   true
 }

@@ -37,7 +37,8 @@ pub fn pour(number: DishNumber) -> Dish {
 }
 
 fn any_target(edit rng: Rng) -> Word {
-  fitting = words.all.filter(word => 5 <= word.size <= 7 and not words.added.has(word))
+  // Starting from `all`, and not from `original`, lets the proofs know that `listed` won't panic.
+  fitting = words.all.filter(word => 5 <= word.size <= 7 and words.is_original(word))
   listed(rng.choice(fitting) else panic("the list has such words"))
 }
 

@@ -15,6 +15,11 @@ pub const added: List<Text> = words_in(added_source)
 // Every word, in lower case and in alphabetical order.
 pub const all: List<Text> = (original + added).sorted()
 
+// A proof knows a large constant only by its value, and can't tell that one lies within another.
+// So code that has to prove that a word is listed can't take it from `original` or
+// `shortest_first`. It starts from `all`, and keeps the words that pass this, or sorts them itself.
+pub fn is_original(listed: Str) -> Bool { not added.has(listed) }
+
 pub const shortest_first: List<Text> = all.sorted_by(word => word.size)
 pub const longest = all.map(word => word.size).max() else 0
 
@@ -39,9 +44,10 @@ pub fn spares(word: Str, target: Str) -> Bool {
   target.bytes.all(letter => appearances(word, letter) == 0)
 }
 
-// Dishes are poured by this, so it leaves out the added words.
+// Dishes are poured by this, so it leaves out the added words. Its callers search `all` and not
+// `original`, so that what they find is proved to be a word that can be dropped.
 fn clears(word: Str, letter: Letter, target: Str) -> Bool {
-  appearances(word, letter) > 0 and spares(word, target) and not added.has(word)
+  appearances(word, letter) > 0 and spares(word, target) and is_original(word)
 }
 
 // Whether some original word pushes this letter and spares the target.

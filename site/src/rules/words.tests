@@ -17,6 +17,10 @@ test "the list is the original one and just these forty, with no rule for ending
   for text in ["computers", "wording"] { expect find(text) is none }
 }
 
+test "the original list is the same, whichever way it's read" {
+  expect all.filter(word => is_original(word)) == original
+}
+
 test "only a whole word from the list is found" {
   expect find("milk")?.text == "milk"
   for text in ["", "mil", "milkk", "xyzzy", "milk soap"] { expect find(text) is none }

@@ -102,6 +102,25 @@ test "letters are ticked off as they get where they belong, until the dish is wo
   expect surface_color(tab, 312, 0).a == 0
 }
 
+test "the example in README.md wins the first dish" {
+  set_time_limit(120s)
+  tab = open_game()
+  for (word, x, y, left) in [
+    ("gnu", 700, -300, "Bring in O, N and E. Clear out G and U."),
+    ("duo", 500, 500, "Bring in O and E. Clear out U."),
+    ("bee", -900, 300, "Bring in E."),
+  ] {
+    expect tab.texts(css("#left")) == [left]
+    tab.click("Hint")
+    wait(200ms)
+    expect tab.value("Soap word") == word and surface_color(tab, x, y).a == 255
+    click_milk(tab, x, y)
+    wait(200ms)
+  }
+
+  expect tab.is_visible("Gathered") and score(tab) == "3 drops" and tab.is_visible("Next dish")
+}
+
 test "Undo puts back the letters, the dye and the word, even in the middle of a move" {
   set_time_limit(120s)
   tab = open_game(is_animated: true)
